@@ -5,6 +5,9 @@ pub const total_units = 1000
 pub const neck_capacity = 200
 pub const head_capacity = 200
 
+// How much of an upright neck fills for each degree that the head is colder than the belly.
+pub const units_per_degree = 70.0
+
 // Other files can't write these fields, so `Liquid.flow` is the only way that liquid moves.
 pub type Liquid { pub readonly belly: Int, pub readonly neck: Int, pub readonly head: Int }
   claim @belly + @neck + @head == total_units
@@ -39,18 +42,19 @@ pub fn Liquid.is_uncovered(self, pose: Pose) -> Bool {
   @clearance(pose) > 0
 }
 
-// Lets up to `falling` units drain if the neck's lower end is uncovered, and otherwise draws up to
-// `rising` units up the neck.
-pub fn Liquid.flow(edit self, pose: Pose, rising: Size, falling: Size) {
+// Lets up to `units` drain if the neck's lower end is uncovered, and otherwise draws them up.
+pub fn Liquid.flow(edit self, pose: Pose, units: Size) {
   spec was_uncovered = (old self).is_uncovered(pose)
   claim if @neck < old @neck or @head < old @head { was_uncovered }
-  claim if was_uncovered { @raised() == max(old @raised() - falling, 0) }
-  claim if not was_uncovered { @raised() == min(old @raised() + rising, 400) }
+  claim if was_uncovered { @raised() == max(old @raised() - units, 0) }
+  claim if not was_uncovered {
+    @raised() == min(old @raised() + units, neck_capacity + head_capacity)
+  }
 
   moved = if @is_uncovered(pose) {
-    -min(falling, @raised())
+    -min(units, @raised())
   } else {
-    min(rising, neck_capacity + head_capacity - @raised())
+    min(units, neck_capacity + head_capacity - @raised())
   }
 
   raised = @raised() + moved

@@ -1,0 +1,97 @@
+// One flamingo, and what happens to it in a tick.
+import ./liquid { Liquid }
+import ./shape { Pivot, Pose }
+import ./swing { Swing }
+import ./ticks { Trickle }
+import ./warmth { Warmth }
+import ./water { Cup, Felt, Stance }
+
+const dunk_ticks = 220
+const flick_speed = 190.0
+
+// Humidity runs from 0 for dry air to 1 for saturated, and breeze from 0 for still air to 1.
+pub data Air { humidity: F64, breeze: F64 = 0.0 }
+
+// The units of water a second that well soaked felt loses.
+pub fn Air.thirst(self) -> F64 { 30.0 * (1.0 - @humidity) * (1.0 + 1.6 * @breeze) }
+
+// What the player's hand is doing to the head.
+pub type Hand = away | holding(tilt: F64) | dunking(ticks_left: Int)
+
+// Other files can't write `liquid` or `felt`, which change only in `Bird.tick`.
+pub type Bird {
+  pub readonly liquid: Liquid = Liquid(),
+  pub readonly felt: Felt = Felt(),
+  pub readonly warmth: Warmth = Warmth {},
+  pub readonly swing: Swing = Swing {},
+  pub pivot: Pivot = 0,
+  pub stance: Stance = :close,
+  pub hand: Hand = :away,
+  pub is_warmed: Bool = false,
+  climb: Trickle = Trickle {},
+  vapor: Trickle = Trickle {},
+}
+
+pub fn Bird.new() -> Bird { Bird {} }
+
+pub fn Bird.pose(self) -> Pose { Pose { degrees: @swing.degrees(), pivot: @pivot } }
+
+pub fn Bird.is_uncovered(self) -> Bool { @liquid.is_uncovered(@pose()) }
+
+pub fn Bird.flick(edit self) {
+  @hand = :away
+  @swing.push(flick_speed)
+}
+
+pub fn Bird.dunk(edit self) { @hand = :dunking(dunk_ticks) }
+
+// The units of water a second that the head is losing. Felt that's nearly dry loses less.
+pub fn Bird.evaporation(self, air: Air) -> F64 {
+  if @felt.water == 0 { return 0.0 }
+  dampness = min(0.3 + F64(@felt.water) / 500.0, 1.0)
+  air.thirst() * dampness * (1.0 + @swing.speed.abs() / 400.0)
+}
+
+// The brief's rules, for one tick of one bird. `cup` is its cup as that tick found it.
+pub spec fn keeps_rules(before: Bird, after: Bird, cup: Cup) -> Bool {
+  has_drained = after.liquid.neck < before.liquid.neck or after.liquid.head < before.liquid.head
+  is_wetter = after.felt.water > before.felt.water
+  (not has_drained or before.liquid.is_uncovered(after.pose()))
+    and (not is_wetter or cup.is_reached(after.pose(), after.stance))
+}
+
+pub fn Bird.tick(edit self, edit cup: Cup, air: Air) {
+  claim keeps_rules(old self, self, old cup)
+  claim cup.water <= old cup.water
+  claim @felt.water - old @felt.water <= old cup.water - cup.water
+
+  @move()
+  evaporation = @evaporation(air)
+  @warmth.exchange(evaporation, @is_warmed)
+  if @is_uncovered() { @warmth.mix() }
+  @liquid.flow(@pose(), @climb.units(@flow_rate()))
+  @felt.dry(@vapor.units(evaporation))
+  @felt.soak(edit cup, @pose(), @stance)
+}
+
+fn Bird.move(edit self) {
+  match @hand {
+    :away => @swing.fall(@liquid, @pivot)
+    :holding(tilt) => @swing.follow(tilt)
+    :dunking(ticks_left) => {
+      @swing.follow(swing.front_stop + 4.0)
+      @hand = if ticks_left > 1 { :dunking(ticks_left - 1) } else { :away }
+    }
+  }
+}
+
+// The units of liquid a second that are moving, whichever way the neck lets them go.
+fn Bird.flow_rate(self) -> F64 {
+  clearance = F64(@liquid.clearance(@pose())) / F64(shape.fine)
+  if clearance > 0.0 { return 260.0 + 45.0 * clearance }
+
+  // The gap in temperature has to hold up the column, which gets easier as the bird leans.
+  height = F64(@liquid.neck) + 0.25 * F64(@liquid.head)
+  burden = height / liquid.units_per_degree * @swing.tilt.to_radians().cos()
+  min(200.0 * (@warmth.gap() - burden), 170.0)
+}
