@@ -1,6 +1,6 @@
 // One flamingo, and what happens to it in a tick.
 import ./liquid { Liquid }
-import ./shape { Pivot, Pose }
+import ./shape { Degrees, Pivot, Pose }
 import ./swing { Swing }
 import ./ticks { Trickle }
 import ./warmth { Warmth }
@@ -16,7 +16,7 @@ pub data Air { humidity: F64, breeze: F64 = 0.0 }
 pub fn Air.thirst(self) -> F64 { 30.0 * (1.0 - @humidity) * (1.0 + 1.6 * @breeze) }
 
 // What the player's hand is doing to the head.
-pub type Hand = away | holding(tilt: F64) | dunking(ticks_left: Int)
+pub type Hand = away | holding(Degrees) | dunking(ticks_left: Int)
 
 // Other files can't write `liquid` or `felt`, which change only in `Bird.tick`.
 pub type Bird {
@@ -44,6 +44,11 @@ pub fn Bird.flick(edit self) {
 }
 
 pub fn Bird.dunk(edit self) { @hand = :dunking(dunk_ticks) }
+
+pub fn Bird.leave_alone(edit self) {
+  @hand = :away
+  @is_warmed = false
+}
 
 // The units of water a second that the head is losing. Felt that's nearly dry loses less.
 pub fn Bird.evaporation(self, air: Air) -> F64 {
@@ -77,9 +82,9 @@ pub fn Bird.tick(edit self, edit cup: Cup, air: Air) {
 fn Bird.move(edit self) {
   match @hand {
     :away => @swing.fall(@liquid, @pivot)
-    :holding(tilt) => @swing.follow(tilt)
+    :holding(degrees) => @swing.follow(degrees)
     :dunking(ticks_left) => {
-      @swing.follow(swing.front_stop + 4.0)
+      @swing.follow(shape.furthest_forward)
       @hand = if ticks_left > 1 { :dunking(ticks_left - 1) } else { :away }
     }
   }

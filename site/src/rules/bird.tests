@@ -84,7 +84,7 @@ test "a low pivot leaves a bird face down, a high one never tips, and the rest n
 
 test "a bird that's held back until its head is full doesn't stay leaning backward" {
   var bird = wet_bird(each(-5..=5)), cup = Cup {}
-  bird.hand = :holding(-35.0)
+  bird.hand = :holding(-35)
   _ = bows(edit bird, edit cup, Air { humidity: 0.1, breeze: 1.0 }, 8)
   expect bird.liquid.head == 200
   bird.hand = :away

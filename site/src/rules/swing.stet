@@ -9,7 +9,7 @@ const bounce = 0.15
 const top_speed = 400.0
 
 const back_stop = F64(shape.furthest_back)
-pub const front_stop = F64(shape.furthest_forward)
+const front_stop = F64(shape.furthest_forward)
 
 pub data Swing { tilt: F64 = 3.0, speed: F64 = 0.0 }
 
@@ -37,8 +37,9 @@ pub fn Swing.fall(edit self, liquid: Liquid, pivot: Pivot) {
 }
 
 // A hand acts as a stiff spring, so the bird passes through every angle on its way.
-pub fn Swing.follow(edit self, target: F64) {
-  @accelerate(170.0 * (target - @tilt) - 24.0 * @speed)
+pub fn Swing.follow(edit self, target: Degrees) {
+  // Aiming half a degree over means that the tilt rounds down to the target.
+  @accelerate(170.0 * (F64(target) + 0.5 - @tilt) - 24.0 * @speed)
 }
 
 pub fn Swing.push(edit self, speed: F64) { @speed = (@speed + speed).clamp(-top_speed, top_speed) }

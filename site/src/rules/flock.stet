@@ -1,0 +1,170 @@
+// The whole table: the birds, the cups that they share, the fan and the jar.
+import ./bird { Air, Bird }
+import ./seats { Seat }
+import ./shape { Degrees, Pivot }
+import ./ticks
+import ./water { Cup, Stance }
+
+pub const fan_reach = 330
+
+// The units of water that would take the jar's air from dry to saturated.
+const jar_capacity = 1000.0
+
+pub table Name | label: Str {
+  rosa         | "Rosa"
+  mango        | "Mango"
+  sunny        | "Sunny"
+  minty        | "Minty"
+  skye         | "Skye"
+  violet       | "Violet"
+}
+
+pub type Percent = Int where 0 <= it <= 100
+pub data Fan { x: Int where 0 <= it <= seats.table_length = seats.cup_x(1), is_on: Bool = false }
+pub data Jar { over: Name, humidity: F64 }
+
+// A bird that has no seat is in the box, where it goes on drying out.
+pub data Member { key name: Name, seat: Seat? = none, bird: Bird = Bird() }
+
+// All that the player can do to one bird.
+pub type Touch =
+  | dunk
+  | flick
+  | hold(Degrees)
+  | let_go
+  | warm(is_on: Bool)
+  | slide_pivot(Pivot)
+  | place(Seat, Stance)
+  | put_away
+  | cover
+
+// Other files can't write `members`, so a bird changes only in `Flock.touch` and `Flock.tick`.
+pub type Flock {
+  pub readonly members: [Member; 6],
+  pub readonly jar: Jar? = none,
+  pub readonly now: Int = 0,
+  pub cups: [Cup; 3] = [Cup {}; 3],
+  pub fan: Fan = Fan {},
+  pub humidity: Percent = 40,
+}
+  // No two birds are in the same seat.
+  claim every i in 0..6 {
+    every j in 0..i {
+      @members[i].seat is none or @members[i].seat != @members[j].seat
+    }
+  }
+
+// Returns an empty table, with every bird dry and in the box.
+pub fn Flock.new() -> Flock {
+  Flock {
+    members: [
+      Member { name: :rosa },
+      Member { name: :mango },
+      Member { name: :sunny },
+      Member { name: :minty },
+      Member { name: :skye },
+      Member { name: :violet },
+    ],
+  }
+}
+
+pub fn Flock.member(self, name: Name) -> read Member { @members[Int(name)] }
+
+pub fn Flock.sitter(self, seat: Seat) -> read Member? {
+  @members.first_where(it => it.seat == seat)
+}
+
+pub fn Flock.is_covered(self, name: Name) -> Bool { @jar?.over == name }
+
+// A bird in the box has nothing to drink from, which comes to the same as an empty cup.
+pub fn Flock.cup_for(self, member: Member) -> Cup {
+  seat = member.seat else return Cup { water: 0 }
+  @cups[seats.cup_of(seat)]
+}
+
+pub fn Flock.air_around(self, member: Member) -> Air {
+  if @jar is some(jar) and jar.over == member.name { return Air { humidity: jar.humidity } }
+  Air { humidity: F64(@humidity) / 100.0, breeze: @fan.breeze_on(member) }
+}
+
+fn Fan.breeze_on(self, member: Member) -> F64 {
+  seat = member.seat else return 0.0
+  if not @is_on { return 0.0 }
+  offset = F64(seats.feet_x(seat, member.bird.stance) - @x) / F64(fan_reach)
+  max(1.0 - offset * offset, 0.0)
+}
+
+pub fn Flock.touch(edit self, name: Name, touch: Touch) {
+  // Nothing that the player does can move liquid or wet a beak by itself.
+  claim every i in 0..6 {
+    @members[i].bird.liquid == old @members[i].bird.liquid
+      and @members[i].bird.felt == old @members[i].bird.felt
+  }
+
+  // The jar keeps hands off.
+  claim if (old self).is_covered(name) { identical(self, old self) }
+
+  is_boxed = @member(name).seat is none
+  if @is_covered(name) or (is_boxed and touch is not :place(_, _)) { return }
+  edit member = @members[Int(name)]
+  match touch {
+    :dunk => member.bird.dunk()
+    :flick => member.bird.flick()
+    :hold(tilt) => member.bird.hand = :holding(tilt)
+    :let_go => if member.bird.hand is :holding(_) { member.bird.hand = :away }
+    :warm(is_on) => member.bird.is_warmed = is_on
+    :slide_pivot(pivot) => member.bird.pivot = pivot
+    :place(seat, stance) => @place(name, seat, stance)
+    :put_away => {
+      member.bird.leave_alone()
+      member.seat = none
+    }
+    :cover => {
+      member.bird.leave_alone()
+      @jar = Jar { over: name, humidity: F64(@humidity) / 100.0 }
+    }
+  }
+}
+
+// A bird that's already in the seat trades places with this one, unless it's under the jar.
+fn Flock.place(edit self, name: Name, seat: Seat, stance: Stance) {
+  if @members.find_where(it => it.seat == seat) is some(other) {
+    if @is_covered(@members[other].name) or @member(name).seat is none { return }
+    @members[other].seat = @member(name).seat
+  }
+
+  @members[Int(name)].seat = seat
+  @members[Int(name)].bird.stance = stance
+}
+
+pub fn Flock.lift_jar(edit self) { @jar = none }
+
+pub fn Flock.tick(edit self) {
+  // Each bird is held to the cup at its own seat.
+  claim every i in 0..6 {
+    bird.keeps_rules(old @members[i].bird, @members[i].bird, (old self).cup_for(old @members[i]))
+  }
+
+  @now += 1
+  for at, name in Name.all {
+    invariant every i in 0..at {
+      bird.keeps_rules(old @members[i].bird, @members[i].bird, (old self).cup_for(old @members[i]))
+    }
+
+    invariant every i in at..6 { identical(@members[i], old @members[i]) }
+    invariant every i in 0..3 { @cups[i].water <= old @cups[i].water }
+
+    @tick_member(name)
+  }
+}
+
+fn Flock.tick_member(edit self, name: Name) {
+  air = @air_around(@member(name))
+  var cup = @cup_for(@member(name))
+  edit member = @members[Int(name)]
+  member.bird.tick(edit cup, air)
+  if member.seat is some(seat) { @cups[seats.cup_of(seat)] = cup }
+  if edit @jar is some(jar) and jar.over == name {
+    jar.humidity += member.bird.evaporation(air) * ticks.length / jar_capacity
+  }
+}

@@ -1,0 +1,103 @@
+import ./helpers { full_table, run }
+
+fn seating(flock: Flock) -> List<Seat?> { flock.members.map(it => it.seat) }
+
+test "two birds drink from the cup between them, and from no other" {
+  var flock = full_table()
+  flock.touch(:sunny, :dunk)
+  flock.touch(:minty, :dunk)
+  run(edit flock, 2)
+  expect flock.cups[0].water == 48_000 and flock.cups[2].water == 48_000
+  expect 45_900 < flock.cups[1].water <= 46_000
+  expect flock.members.map(it => it.bird.felt.water > 900)
+    == [false, false, true, true, false, false]
+}
+
+test "a bird that's put in a taken seat trades places, unless the jar is in the way" {
+  var flock = full_table()
+  flock.touch(:rosa, :place(3, :back))
+  expect seating(flock) == [3, 1, 2, 0, 4, 5]
+  flock.touch(:skye, :cover)
+  flock.touch(:rosa, :place(4, :close))
+  expect seating(flock) == [3, 1, 2, 0, 4, 5] and flock.member(:rosa).bird.stance == :back
+}
+
+test "a bird in the box can only be set out, and only in a free seat" {
+  var flock = full_table()
+  flock.touch(:rosa, :put_away)
+  flock.touch(:rosa, :cover)
+  flock.touch(:rosa, :place(1, :close))
+  expect flock.jar is none and seating(flock) == [none, 1, 2, 3, 4, 5]
+  flock.touch(:rosa, :place(0, :close))
+  expect flock.sitter(0)?.name == Name.rosa
+}
+
+test "the fan blows hardest right below it, and not into the jar" {
+  var flock = full_table()
+  flock.fan = Fan { x: 705, is_on: true }
+  breezes = flock.members.map(it => flock.air_around(it).breeze.round_to(2))
+  expect breezes == [0.0, 0.33, 1.0, 0.17, 0.0, 0.0]
+  flock.touch(:sunny, :cover)
+  expect flock.air_around(flock.member(:sunny)) == Air { humidity: 0.4, breeze: 0.0 }
+}
+
+test "the jar fills with vapor, so its bird warms up while the next one stays cool" {
+  var flock = full_table()
+  flock.touch(:rosa, :dunk)
+  flock.touch(:mango, :dunk)
+  run(edit flock, 3)
+  flock.touch(:rosa, :cover)
+  run(edit flock, 120)
+  expect 0.9 < flock.air_around(flock.member(:rosa)).humidity <= 1.0
+  expect flock.member(:rosa).bird.warmth.gap() < 1.0
+  expect flock.member(:mango).bird.warmth.head < 21.0
+}
+
+type Pause = Int where 0 <= it <= 600
+
+type Step =
+  | touch(Name, Touch)
+  | weather(Percent, Fan)
+  | pour(seats.CupNumber, Cup)
+  | lift_jar
+  | wait(Pause)
+
+// This checks the rules against the bird as it's drawn, by trigonometry and numbers of its own.
+fn check_tick(edit flock: Flock) {
+  before = copy flock
+  flock.tick()
+  for i, member in flock.members {
+    (was, now) = (before.members[i].bird, member.bird)
+    (sin, cos) = (now.swing.tilt.to_radians().sin(), now.swing.tilt.to_radians().cos())
+    expect -35.0 <= now.swing.tilt <= 80.0 and 0.0 < now.warmth.head < 34.0
+    if now.liquid.belly > was.liquid.belly {
+      expect 8.0 * sin - 26.0 * cos > F64(was.liquid.belly - 880) / 40.0 - 0.02
+    }
+
+    if now.felt.water > was.felt.water {
+      seat = member.seat else panic("a bird got wet in the box")
+      depth = F64(before.cups[seat / 2].water) / 1000.0
+      expect (100.0 - 2.0 * F64(now.pivot)) * cos - 52.0 * sin < depth - 60.0 + 0.1
+      expect now.stance == :close
+    }
+  }
+}
+
+test "whatever the player does, the rules hold for the birds as they're drawn" (steps: List<Step>) {
+  var flock = full_table()
+  for name in Name.all { flock.touch(name, :dunk) }
+  for step in steps {
+    match step {
+      :touch(name, touch) => flock.touch(name, touch)
+      :weather(humidity, fan) => {
+        flock.humidity = humidity
+        flock.fan = fan
+      }
+      :pour(number, cup) => flock.cups[number] = cup
+      :lift_jar => flock.lift_jar()
+      :wait(count) => for _ in 0..count { check_tick(edit flock) }
+    }
+
+    for _ in 0..100 { check_tick(edit flock) }
+  }
+}
