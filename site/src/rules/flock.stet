@@ -1,5 +1,6 @@
 // The whole table: the birds, the cups that they share, the fan and the jar.
 import ./bird { Air, Bird }
+import ./diary { Diary }
 import ./seats { Seat }
 import ./shape { Degrees, Pivot }
 import ./ticks
@@ -24,7 +25,7 @@ pub data Fan { x: Int where 0 <= it <= seats.table_length = seats.cup_x(1), is_o
 pub data Jar { over: Name, humidity: F64 }
 
 // A bird that has no seat is in the box, where it goes on drying out.
-pub data Member { key name: Name, seat: Seat? = none, bird: Bird = Bird() }
+pub data Member { key name: Name, seat: Seat? = none, bird: Bird = Bird(), diary: Diary = Diary {} }
 
 // All that the player can do to one bird.
 pub type Touch =
@@ -163,6 +164,7 @@ fn Flock.tick_member(edit self, name: Name) {
   var cup = @cup_for(@member(name))
   edit member = @members[Int(name)]
   member.bird.tick(edit cup, air)
+  member.diary.note(@now, member.bird, cup.is_reached(member.bird.pose(), member.bird.stance))
   if member.seat is some(seat) { @cups[seats.cup_of(seat)] = cup }
   if edit @jar is some(jar) and jar.over == name {
     jar.humidity += member.bird.evaporation(air) * ticks.length / jar_capacity

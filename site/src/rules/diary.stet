@@ -1,0 +1,44 @@
+// What a bird has done lately, from which its rhythm is worked out.
+import ./bird { Bird }
+import ./ticks
+
+// A bow begins past one angle and ends at a smaller one, so that a bounce doesn't count twice.
+const bow_begins = 62
+const bow_ends = 45
+
+const memory = 120 * ticks.per_second
+
+// `is_sip` says whether the beak reached the water.
+pub data Nod { tick: Int, is_by_hand: Bool, is_sip: Bool = false }
+
+pub data Diary { nods: List<Nod> = [], is_bowed: Bool = false, last_splash: Int? = none }
+
+pub fn Diary.note(edit self, now: Int, bird: Bird, is_in_water: Bool) {
+  degrees = bird.swing.degrees()
+  if degrees < bow_ends { @is_bowed = false }
+  if not @is_bowed and (degrees >= bow_begins or is_in_water) {
+    @is_bowed = true
+    @nods.retain(nod => now - nod.tick < memory)
+    @nods.push(Nod { tick: now, is_by_hand: bird.hand != :away })
+  }
+
+  if is_in_water and edit @nods.last() is some(nod) and not nod.is_sip {
+    nod.is_sip = true
+    @last_splash = now
+  }
+}
+
+pub fn Diary.seconds_since_nod(self, now: Int) -> F64? {
+  ticks.to_seconds(now - (try @nods.last()).tick)
+}
+
+// Returns the seconds between nods, if the last two gaps were alike, the bird ended both by itself,
+// and its next nod isn't overdue.
+pub fn Diary.pace(self, now: Int) -> F64? {
+  [.., first, second, third] = @nods else return none
+  if second.is_by_hand or third.is_by_hand { return none }
+  gap = third.tick - second.tick
+  is_even = 5 * (gap - (second.tick - first.tick)).abs() <= gap
+  is_overdue = 4 * (now - third.tick) > 5 * gap
+  if is_even and not is_overdue { ticks.to_seconds(gap) } else { none }
+}

@@ -1,0 +1,64 @@
+// How a bird is getting on, and if it's stopping, why.
+import ./flock { Flock, Member }
+import ./shape { Pose }
+import ./warmth
+
+// With the pivot in this notch or a higher one, even a full head won't tip a bird.
+const too_high = 4
+
+// A head has to get about this many degrees colder than the belly to tip a bird.
+const chill_to_tip = 3.1
+
+const longest_sip_seconds = 4.0
+
+pub type Mood =
+  | in_hand
+  | face_down
+  | stifled(is_by_jar: Bool)
+  | under_jar
+  | too_steady
+  | warmed
+  | out_of_reach
+  | dry
+  | steady(seconds: F64)
+  | starting
+
+pub fn of(flock: Flock, member: Member) -> Mood {
+  bird = member.bird
+  is_wet = bird.felt.water > 0
+  is_covered = flock.is_covered(member.name)
+  seconds_bowed = if member.diary.is_bowed {
+    member.diary.seconds_since_nod(flock.now)
+  } else {
+    none
+  }
+
+  can_chill = warmth.deepest_chill(flock.air_around(member).thirst()) >= chill_to_tip
+  full_bow = Pose { degrees: shape.furthest_forward, pivot: bird.pivot }
+
+  if bird.hand != :away { return :in_hand }
+  if seconds_bowed is some(seconds) and seconds > longest_sip_seconds { return :face_down }
+  if bird.pivot >= too_high { return :too_steady }
+  if bird.is_warmed { return :warmed }
+  if is_wet and not can_chill { return :stifled(is_by_jar: is_covered) }
+  if is_covered { return :under_jar }
+  if not flock.cup_for(member).is_reached(full_bow, bird.stance) { return :out_of_reach }
+  if not is_wet { return :dry }
+  if member.diary.pace(flock.now) is some(seconds) { :steady(seconds) } else { :starting }
+}
+
+pub fn Mood.summary(self) -> Text {
+  match self {
+    :in_hand => "In your hand"
+    :face_down => "Face down"
+    :stifled(true) => "Stifled by the jar"
+    :stifled(false) => "Stifled by damp air"
+    :under_jar => "Under the jar"
+    :too_steady => "Too steady to tip"
+    :warmed => "Warmed by a finger"
+    :out_of_reach => "Can't reach the water"
+    :dry => "Dry, and needs a dunk"
+    :steady(seconds) => "Sips every {seconds.to_fixed(1)} s"
+    :starting => "Finding a rhythm"
+  }
+}

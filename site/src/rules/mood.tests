@@ -1,0 +1,70 @@
+import ./helpers { full_table, run }
+import ./water { Cup }
+
+fn rosa(flock: Flock) -> Text { of(flock, flock.member(:rosa)).summary() }
+
+// A table at which Rosa was dunked half a minute ago.
+fn going() -> Flock {
+  var flock = full_table()
+  flock.touch(:rosa, :dunk)
+  run(edit flock, 30)
+  flock
+}
+
+test "a dunked bird goes from dry to a rhythm" {
+  var flock = full_table()
+  expect rosa(flock) == "Dry, and needs a dunk"
+  flock.touch(:rosa, :dunk)
+  expect rosa(flock) == "In your hand"
+  run(edit flock, 5)
+  expect rosa(flock) == "Finding a rhythm"
+  run(edit flock, 25)
+  expect of(flock, flock.member(:rosa)) is :steady(seconds) and 6.8 < seconds < 7.3
+  expect flock.member(:rosa).diary.nods.map(nod => (nod.is_by_hand, nod.is_sip))
+    == [(true, true), (false, true), (false, true), (false, true), (false, true)]
+}
+
+test "under the jar each nod takes longer, until they stop, and lifting it starts them again" {
+  var flock = going()
+  flock.touch(:rosa, :cover)
+  expect rosa(flock) == "Under the jar"
+  run(edit flock, 70)
+  expect rosa(flock) == "Stifled by the jar"
+  [.., first, second, third] = flock.member(:rosa).diary.nods else panic("too few nods")
+  expect third.tick - second.tick > second.tick - first.tick
+  expect flock.now - third.tick > 35 * 200
+
+  flock.lift_jar()
+  run(edit flock, 30)
+  expect of(flock, flock.member(:rosa)) is :steady(_)
+}
+
+test "air that's called stifling stops a bird, and air that's a little drier doesn't" {
+  var flock = going()
+  flock.humidity = each(73, 76)
+  run(edit flock, 100)
+  has_stopped = (flock.member(:rosa).diary.seconds_since_nod(flock.now) else 0.0) > 60.0
+  expect has_stopped == (flock.humidity == 76)
+  expect (rosa(flock) == "Stifled by damp air") == has_stopped
+}
+
+test "a bird can't reach the water from a step back, or once the cup is low" {
+  var flock = going()
+  if each(true, false) {
+    flock.touch(:rosa, :place(0, :back))
+  } else {
+    flock.cups[0] = Cup { water: 25_000 }
+  }
+
+  run(edit flock, 10)
+  expect rosa(flock) == "Can't reach the water"
+  expect flock.member(:rosa).diary.nods.last()?.is_sip == false
+}
+
+test "each end of the pivot's travel has its own way of stopping a bird" {
+  (pivot, summary) = each((-4, "Face down"), (4, "Too steady to tip"))
+  var flock = going()
+  flock.touch(:rosa, :slide_pivot(pivot))
+  run(edit flock, 20)
+  expect rosa(flock) == summary
+}
