@@ -4,7 +4,13 @@
 
 :root {
   --night: #150f29;
+  --panel: #1f1739;
+  --rule: #372c58;
+  --faint: #b3a8cf;
   --brass: #e2b866;
+  --head-ink: #8fe3ff;
+  --belly-ink: #ffb783;
+  --margin: 1rem;
   --font-heading: "Iowan Old Style", "Palatino Linotype", Palatino, Georgia, serif;
   /* Whether the decorations that CSS animates are moving. */
   --motion: running;
@@ -26,3 +32,9 @@ main { max-width: 110rem; margin-inline: auto; background: var(--night) }
 .masthead h1 { margin: 0; font-size: 1.75rem; font-weight: 500; line-height: 1.15 }
 .masthead h1 em { color: #ff8fb4 }
 .masthead p { margin: 0; color: var(--muted-foreground) }
+
+button:where(:not(.plain, .primary)) { border-color: #4a3c75; background: #2e2352 }
+button:where(:not(.plain, .primary):enabled:hover) { background: #3d2f6b }
+button[aria-pressed="true"]:not(.plain) { border-color: var(--brass); background: color-mix(in srgb, var(--brass) 24%, var(--panel)); color: #fff0c2 }
+.slider { display: flex; align-items: center; gap: 0.6rem }
+.slider input { flex: 1; min-width: 0 }

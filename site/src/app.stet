@@ -1,3 +1,5 @@
+import ./panels/cards { Cards }
+import ./panels/tools { Tools }
 import ./scene/stage { Stage }
 
 view Page() {
@@ -9,5 +11,7 @@ view Page() {
       </hgroup>
     </header>
     <Stage/>
+    <Cards/>
+    <Tools/>
   </main>
 }

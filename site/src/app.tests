@@ -1,6 +1,66 @@
-import test_tabs { css, open_tab }
+import test_tabs { css, wait }
+import ./helpers { degrees, feet_x, mood, open_page, seating, text_at, tilt, units, wetness }
 
-test "the page draws the flock and its cups" with test_tabs {
-  tab = open_tab("/")
-  expect tab.count(css(".stage .bird")) == 6 and tab.count(css(".cup")) == 3
+with test_tabs
+
+test "the page opens with four birds in their rhythms, one dry, and a free seat" {
+  tab = open_page()
+  expect seating(tab) == ["Rosa", "Mango", "Sunny", "Minty", "Skye", "Set out Violet"]
+  expect tab.count(css(".mood"), showing: "Sips every") == 4
+  expect text_at(tab, ".bird-card.sunny")
+    == "Sunny 0% wet Dry, and needs a dunk Belly 1000 22.0 °C Neck 0 Head 0 22.0 °C"
+}
+
+test "a dunk wets the head, which cools and draws the liquid up, until the bird sips by itself" {
+  tab = open_page()
+  tab.click("Dunk")
+  wait(1s)
+  expect wetness(tab, "sunny") == "100% wet" and tilt(tab, "sunny") > 79.0
+  wait(5s)
+  expect degrees(tab, "sunny")[0] > 21.5 and degrees(tab, "sunny")[1] < 19.5
+  expect units(tab, "sunny")[1] == 200.0 and tilt(tab, "sunny") < 30.0
+  wait(20s)
+  expect mood(tab, "sunny") == "Sips every 7.1 s"
+}
+
+test "a bird that stands back stays dry, however it's dunked" {
+  tab = open_page()
+  tab.click("Stand back")
+  tab.click("Dunk")
+  wait(1s)
+  expect feet_x(tab, "sunny") == 655.0 and tilt(tab, "sunny") > 79.0
+  wait(1s)
+  expect wetness(tab, "sunny") == "0% wet" and mood(tab, "sunny") == "Can't reach the water"
+}
+
+test "the tools work on the bird whose card was picked" {
+  tab = open_page()
+  tab.click("Rosa")
+  tab.click("Warm")
+  wait(2s)
+  expect degrees(tab, "rosa")[0] > 23.0 and degrees(tab, "sunny")[0] == 22.0
+  tab.click("Warm")
+  tab.type("Pivot", "5")
+  expect mood(tab, "rosa") == "Too steady to tip" and text_at(tab, ".notch") == "5 up"
+  tab.click("Mango")
+  expect tab.value("Pivot") == "-2" and text_at(tab, ".notch") == "2 down"
+}
+
+test "a flick rocks a bird" {
+  tab = open_page()
+  tab.click("Flick")
+  wait(400ms)
+  expect 20.0 < tilt(tab, "sunny") < 60.0
+}
+
+test "birds trade seats, and can all be put away and set out again" {
+  tab = open_page()
+  tab.click("Move left")
+  tab.click("Move left")
+  expect seating(tab)[..3] == ["Sunny", "Rosa", "Mango"] and tab.is_disabled("Move left")
+  for _ in 0..5 { tab.click("Put away") }
+  expect tab.count(css(".stage .bird")) == 0
+  expect tab.is_visible("The table is empty. Set out a bird to begin.")
+  tab.click("Set out Rosa in seat 4")
+  expect seating(tab)[3] == "Rosa" and feet_x(tab, "rosa") == 1005.0
 }

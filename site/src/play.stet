@@ -1,20 +1,26 @@
 // The table that's on the page, and the clock that runs it.
-import ./rules/flock { Flock, Name, Touch }
+import ./rules/flock { Name, Touch }
+import ./rules/opening
 import ./rules/ticks
 
 // A hidden tab gets no frames, so a long gap counts as a short one.
 const longest_frame_ms = 100.0
 
-pub var flock = opening_table()
+pub var flock = opening.table()
+var chosen = opening.newcomer
 
-fn opening_table() -> Flock {
-  var opening = Flock()
-  for seat, name in Name.all {
-    opening.touch(name, :place(seat, :close))
-    opening.touch(name, :dunk)
-  }
+// The bird that the tools work on. If the chosen one has been put away, it's any that's still out.
+pub live selected: Name? = if @flock.member(@chosen).seat is not none {
+  @chosen
+} else {
+  @flock.members.first_where(it => it.seat is not none)?.name
+}
 
-  opening
+pub fn select(name: Name) { @chosen = name }
+
+pub fn touch(name: Name, how: Touch) {
+  select(name)
+  @flock.touch(name, how)
 }
 
 task run_clock {

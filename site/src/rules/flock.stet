@@ -75,6 +75,8 @@ pub fn Flock.sitter(self, seat: Seat) -> read Member? {
   @members.first_where(it => it.seat == seat)
 }
 
+pub fn Flock.next_in_box(self) -> Name? { @members.first_where(it => it.seat is none)?.name }
+
 pub fn Flock.is_covered(self, name: Name) -> Bool { @jar?.over == name }
 
 // A bird in the box has nothing to drink from, which comes to the same as an empty cup.

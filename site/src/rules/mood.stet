@@ -62,3 +62,17 @@ pub fn Mood.summary(self) -> Text {
     :starting => "Finding a rhythm"
   }
 }
+
+pub table advice(mood: Mood) -> Str {
+  :in_hand        => "The beak only gets wet if its tip goes under the water."
+  :face_down      => "There's too much weight above the pivot to get up again. Slide the pivot up."
+  :stifled(true)  => "The jar's air is too damp for the head to cool. Lift the jar."
+  :stifled(false) => "The room is too damp for the head to cool. Lower the humidity, or use the fan."
+  :under_jar      => "Whatever evaporates stays in the jar, and no finger or breeze can get in."
+  :too_steady     => "Even a full head can't outweigh the belly now. Slide the pivot down."
+  :warmed         => "A warm belly pushes the liquid up, just as a cold head pulls it."
+  :out_of_reach   => "Even a full bow misses the water. Stand close to the cup, and fill it up."
+  :dry            => "Nothing evaporates from a dry head. Push the beak into the cup to get things going."
+  :steady(_)      => "Each sip pays for the next. Try the fan, the jar or another notch of the pivot."
+  :starting       => "The wet head is cooling. Watch the liquid climb the neck."
+}

@@ -52,6 +52,9 @@ pub fn Felt.new() -> Felt {
   Felt { water: 0 }
 }
 
+// This rounds up, so that only dry felt reads as 0.
+pub fn Felt.percent(self) -> Int { (@water * 100).ceil_div(felt_capacity) }
+
 pub fn Felt.soak(edit self, edit cup: Cup, pose: Pose, stance: Stance) {
   claim (@water > old @water) == ((old cup).is_reached(pose, stance) and old @water < felt_capacity)
   claim @water >= old @water and @water + cup.water == old @water + old cup.water

@@ -1,0 +1,48 @@
+// Ways to read the page, for its tests.
+import test_tabs { BrowserTab, css, open_tab }
+
+// A low frame rate makes long waits quicker, and doesn't change what the birds do.
+pub fn open_page() -> BrowserTab {
+  tab = open_tab("/")
+  tab.set_frame_rate(10)
+  tab
+}
+
+pub fn text_at(tab: BrowserTab, selector: Str) -> Text { tab.texts(css(selector)).join(" | ") }
+
+pub fn mood(tab: BrowserTab, bird: Str) -> Text { text_at(tab, ".bird-card.{bird} .mood") }
+pub fn wetness(tab: BrowserTab, bird: Str) -> Text { text_at(tab, ".bird-card.{bird} .wetness") }
+
+// Every number in a text, as in "rotate(3.5) translate(0 -4)".
+pub fn numbers_in(text: Str) -> List<F64> {
+  var spaced = ""
+  for c in text.chars {
+    spaced.push_char(if c is '0'..='9' | '.' | '-' { c } else { ' ' })
+  }
+
+  spaced.words().list().filter_map(word => word.to_float())
+}
+
+pub fn numbers_at(tab: BrowserTab, selector: Str, attribute: Str) -> List<F64> {
+  numbers_in(tab.attribute(css(selector), attribute) else panic("{selector} has no {attribute}"))
+}
+
+// The units in the belly, the neck and the head.
+pub fn units(tab: BrowserTab, bird: Str) -> List<F64> {
+  numbers_in(text_at(tab, ".bird-card.{bird} .units"))
+}
+
+// The temperatures of the belly and the head.
+pub fn degrees(tab: BrowserTab, bird: Str) -> List<F64> {
+  numbers_in(text_at(tab, ".bird-card.{bird} .degrees"))
+}
+
+pub fn tilt(tab: BrowserTab, bird: Str) -> F64 {
+  numbers_at(tab, ".stage .{bird} .body", "transform")[0]
+}
+
+pub fn feet_x(tab: BrowserTab, bird: Str) -> F64 {
+  numbers_at(tab, ".stage .bird.{bird}", "transform")[0]
+}
+
+pub fn seating(tab: BrowserTab) -> List<Text> { tab.texts(css(".cards button")) }
