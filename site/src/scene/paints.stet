@@ -16,6 +16,10 @@ pub view Paints() {
       <stop offset="0" stop-color="#3b2847"/>
       <stop offset="1" stop-color="#1d152e"/>
     </linearGradient>
+    <linearGradient id="skin" x2="0" y2="1">
+      <stop offset="0.45" stop-color="#e0a47e"/>
+      <stop offset="1" stop-color="#e0a47e" stop-opacity="0"/>
+    </linearGradient>
     <radialGradient id="glass" cx="0.42" cy="0.38" r="0.62">
       <stop offset="0.55" stop-color="#fff" stop-opacity="0"/>
       <stop offset="1" stop-color="#fff" stop-opacity="0.38"/>

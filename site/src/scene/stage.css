@@ -1,1 +1,3 @@
-svg { display: block; width: 100% }
+svg { display: block; width: 100%; touch-action: none; user-select: none; -webkit-user-select: none }
+svg.gripping { cursor: grabbing }
+.cup { pointer-events: none }

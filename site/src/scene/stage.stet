@@ -1,16 +1,27 @@
 // The picture of the table, with everything on it.
+import ../gestures
 import ../play
-import ../rules/flock { Member }
-import ../rules/seats { Seat }
+import ../rules/seats
 import ./backdrop { Backdrop }
 import ./coupe { Coupe }
-import ./flamingo { Flamingo }
 import ./frame { pivot_y }
 import ./paints { Paints }
+import ./sitter { Sitter }
 
 pub view Stage() {
   <div class="stage">
-    <svg viewBox="0 0 {frame.width} {frame.height}" role="img" aria-label="The table">
+    <svg
+      viewBox="0 0 {frame.width} {frame.height}"
+      role="img"
+      aria-label="The table"
+      class.gripping={gestures.is_gripping}
+      on.pointerdown={gestures.press(event)}
+      on.pointermove={gestures.move(event)}
+      on.pointerup={gestures.lift(event)}
+      on.pointercancel={gestures.cancel(event)}
+      // A long press on a belly would otherwise open a menu.
+      on.contextmenu={if gestures.is_gripping { event.prevent_default() }}
+    >
       <Paints/>
       <Backdrop/>
       for member in play.flock.members {
@@ -23,15 +34,4 @@ pub view Stage() {
       }
     </svg>
   </div>
-}
-
-view Sitter(member: Member, seat: Seat) {
-  live x = seats.feet_x(seat, member.bird.stance)
-
-  <g
-    class="bird {member.name.name}"
-    transform="translate({@x} {pivot_y}) scale({seats.facing(seat)} 1)"
-  >
-    <Flamingo bird={member.bird}></Flamingo>
-  </g>
 }

@@ -1,0 +1,125 @@
+// Handling the birds in the picture. Each pointer has its own grip, so two fingers can warm two
+// birds.
+import ./play
+import ./rules/flock { Name }
+import ./rules/seats
+import ./rules/shape
+import ./scene/frame
+
+// A press that wanders no further than this is a tap.
+const tap_slack = 8.0
+const drag_per_notch = 12.0
+
+pub type Part = head | belly | pivot | legs
+pub type Handle = bird(Name, Part)
+
+// A point in the picture.
+data Spot { x: F64, y: F64 }
+
+// `start` is where the press began, and `start_value` is what the handle was set to then.
+data Grip { handle: Handle, start: Spot, start_value: F64, has_moved: Bool = false }
+
+var grips = Map<Int, Grip>()
+
+// A handle hears a press first, but only the picture as a whole knows where it is.
+var pressed_handle: Handle? = none
+
+pub live is_gripping = not @grips.is_empty()
+
+pub fn aim_at(handle: Handle) { @pressed_handle = handle }
+
+fn spot_of(event: PointerEvent) -> Spot {
+  scale = F64(frame.width) / event.width
+  Spot { x: event.x * scale, y: event.y * scale }
+}
+
+pub fn press(event: PointerEvent) {
+  handle = @pressed_handle.take() else return
+  if event.button != 0 or @grips.any((_, grip) => grip.handle == handle) { return }
+  @grips[event.id] = Grip { handle, start: spot_of(event), start_value: value_of(handle) }
+  match handle {
+    :bird(name, :head) => hold_head(name, value_of(handle))
+    :bird(name, :belly) => play.touch(name, :warm(true))
+    :bird(name, _) => play.select(name)
+  }
+}
+
+fn value_of(handle: Handle) -> F64 {
+  :bird(name, part) = handle
+  member = play.flock.member(name)
+  match part {
+    :head | :belly => member.bird.swing.tilt
+    :pivot => F64(member.bird.pivot)
+    :legs => F64(seats.feet_x(member.seat else 0, member.bird.stance))
+  }
+}
+
+pub fn move(event: PointerEvent) {
+  spot = spot_of(event)
+  if edit @grips.get(event.id) is some(grip) {
+    grip.has_moved =
+      grip.has_moved or (spot.x - grip.start.x).hypot(spot.y - grip.start.y) > tap_slack
+  }
+
+  if @grips.get(event.id) is some(grip) and grip.has_moved { drag(grip, spot) }
+}
+
+fn drag(grip: Grip, spot: Spot) {
+  :bird(name, part) = grip.handle
+
+  // A key or another finger may have put the bird away.
+  seat = play.flock.member(name).seat else return
+  match part {
+    :head => {
+      turn = bearing(name, seat, spot) - bearing(name, seat, grip.start)
+      hold_head(name, grip.start_value + turn)
+    }
+    :pivot => {
+      notch = grip.start_value + (grip.start.y - spot.y) / drag_per_notch
+      play.touch(name, :slide_pivot(notch.round().to_int_clamped(-5, 5)))
+    }
+    :legs => {
+      (new_seat, stance) =
+        seats.nearest((grip.start_value + spot.x - grip.start.x).to_int_clamped())
+      play.touch(name, :place(new_seat, stance))
+    }
+    :belly => {}
+  }
+}
+
+// The angle of a spot about a bird's pivot, in degrees from straight up toward its cup.
+fn bearing(name: Name, seat: seats.Seat, spot: Spot) -> F64 {
+  feet_x = seats.feet_x(seat, play.flock.member(name).bird.stance)
+  ahead = (spot.x - F64(feet_x)) * F64(seats.facing(seat))
+  ahead.atan2(F64(frame.pivot_y) - spot.y).to_degrees()
+}
+
+fn hold_head(name: Name, tilt: F64) {
+  play.touch(name, :hold(tilt.to_int_clamped(shape.furthest_back, shape.furthest_forward)))
+}
+
+pub fn lift(event: PointerEvent) {
+  grip = @grips.swap_remove(event.id) else return
+  release(grip.handle)
+  if not grip.has_moved and grip.handle is :bird(name, :head) { play.touch(name, :flick) }
+}
+
+pub fn cancel(event: PointerEvent) {
+  if @grips.swap_remove(event.id) is some(grip) { release(grip.handle) }
+}
+
+fn release(handle: Handle) {
+  match handle {
+    :bird(name, :head) => play.touch(name, :let_go)
+    :bird(name, :belly) => play.touch(name, :warm(false))
+    else => {}
+  }
+}
+
+// A button that's let go while another window has the focus may never be reported.
+task release_on_blur {
+  loop {
+    await Window.wait_for(["blur"])
+    for _, grip in replace(edit @grips, Map<Int, Grip>()) { release(grip.handle) }
+  }
+}

@@ -1,0 +1,96 @@
+// Sunny's pivot is at (705, 315) and she faces right. Minty's is at (1005, 315), facing left.
+import test_tabs { BrowserTab, css, role, wait }
+import ./helpers { degrees, feet_x, mood, open_page, seating, tilt, wetness }
+
+with test_tabs
+
+fn point(tab: BrowserTab, x: F64, y: F64) { tab.point_at(role(:img, "The table"), x, y) }
+
+fn grab(tab: BrowserTab, x: F64, y: F64) {
+  point(tab, x, y)
+  tab.pointer_down()
+}
+
+test "a head that's dragged half way stays dry, and gets wet when it's dragged into the cup" {
+  tab = open_page()
+  grab(tab, 705.0, 195.0)
+  point(tab, 805.0, 215.0)
+  wait(1s)
+  expect 47.0 < tilt(tab, "sunny") < 49.0 and wetness(tab, "sunny") == "0% wet"
+  expect tab.is_visible("Drag my head into the cup")
+  point(tab, 850.0, 330.0)
+  wait(1s)
+  expect wetness(tab, "sunny") == "100% wet" and not tab.is_visible("Drag my head into the cup")
+  tab.pointer_up()
+  wait(2s)
+  expect mood(tab, "sunny") == "Finding a rhythm"
+}
+
+test "a bird that faces left tips to the left" {
+  tab = open_page()
+  tab.click("Move right")
+  grab(tab, 1005.0, 195.0)
+  point(tab, 905.0, 215.0)
+  wait(1s)
+  expect 47.0 < tilt(tab, "sunny") < 49.0
+}
+
+test "a click on a head flicks it" {
+  tab = open_page()
+  grab(tab, 720.0, 195.0)
+  tab.pointer_up()
+  wait(400ms)
+  expect tilt(tab, "sunny") > 20.0
+}
+
+test "a belly is warmed for as long as it's held" {
+  tab = open_page()
+  grab(tab, 700.0, 375.0)
+  wait(1s)
+  expect degrees(tab, "sunny")[0] > 23.0 and tab.count(css(".stage .finger")) == 1
+  tab.pointer_up()
+  expect mood(tab, "sunny") == "Dry, and needs a dunk" and tab.count(css(".stage .finger")) == 0
+}
+
+test "dragging the pivot slides it, as far as the last notch" {
+  tab = open_page()
+  grab(tab, 705.0, 315.0)
+  point(tab, 705.0, 290.0)
+  expect tab.value("Pivot") == "2"
+  point(tab, 705.0, 530.0)
+  expect tab.value("Pivot") == "-5"
+}
+
+test "dragging the legs steps a bird back, or takes it to another seat" {
+  tab = open_page()
+  grab(tab, 715.0, 480.0)
+  point(tab, 660.0, 480.0)
+  expect feet_x(tab, "sunny") == 655.0
+  point(tab, 1590.0, 480.0)
+  tab.pointer_up()
+  point(tab, 715.0, 480.0)
+  expect feet_x(tab, "sunny") == 1575.0 and seating(tab)[2] == "Set out Violet"
+}
+
+test "two fingers work two birds at once, and an interrupted touch lets go of both" {
+  tab = open_page()
+  table = role(:img, "The table")
+  tab.click("Set out Violet in seat 6")
+  tab.finger_down(table, 700.0, 375.0, finger: 1)
+  tab.finger_down(table, 1565.0, 195.0, finger: 2)
+  wait(500ms)
+  expect mood(tab, "sunny") == "Warmed by a finger" and mood(tab, "violet") == "In your hand"
+  tab.cancel_touch()
+  wait(400ms)
+  expect mood(tab, "sunny") == "Dry, and needs a dunk" and mood(tab, "violet") == mood(tab, "sunny")
+  expect tilt(tab, "violet") < 10.0
+}
+
+test "a bird that's put away in the middle of a drag stays away" {
+  tab = open_page()
+  grab(tab, 715.0, 480.0)
+  tab.press_in("Put away", "enter")
+  point(tab, 1590.0, 480.0)
+  tab.pointer_up()
+  expect tab.count(css(".stage .sunny")) == 0
+}
