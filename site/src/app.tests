@@ -64,3 +64,39 @@ test "birds trade seats, and can all be put away and set out again" {
   tab.click("Set out Rosa in seat 4")
   expect seating(tab)[3] == "Rosa" and feet_x(tab, "rosa") == 1005.0
 }
+
+test "the jar keeps hands off, mists up and stops its bird, while the others go on" {
+  tab = open_page()
+  tab.click("Rosa")
+  tab.click("Warm")
+  tab.click("Jar")
+  expect tab.is_disabled("Dunk") and tab.count(css(".finger")) == 0
+  expect text_at(tab, ".jar text") == "40% humid"
+  wait(45s)
+  expect mood(tab, "rosa") == "Stifled by the jar" and mood(tab, "minty") == "Sips every 8.0 s"
+
+  // Air that's 60% dry loses 3% of that dryness a second, which leaves about 15%.
+  expect 83.0 <= helpers.numbers_in(text_at(tab, ".jar text"))[0] <= 87.0
+  tab.click(css(".jar"))
+  expect tab.count(css(".jar")) == 0 and tab.is_enabled("Dunk")
+}
+
+test "there's one jar, which moves to the bird that's covered next" {
+  tab = open_page()
+  tab.click("Jar")
+  tab.click("Skye")
+  tab.click("Jar")
+  expect mood(tab, "skye") == "Under the jar" and mood(tab, "sunny") == "Dry, and needs a dunk"
+}
+
+test "the fan comes to a bird and doubles its pace, until it's turned off" {
+  tab = open_page()
+  tab.click("Rosa")
+  tab.click("Fan")
+  expect helpers.numbers_at(tab, ".fan", "transform")[0] == feet_x(tab, "rosa")
+  wait(25s)
+  expect helpers.numbers_in(mood(tab, "rosa"))[0] < 3.6 and mood(tab, "minty") == "Sips every 8.0 s"
+  tab.click("Fan")
+  wait(30s)
+  expect mood(tab, "rosa") == "Sips every 7.1 s"
+}

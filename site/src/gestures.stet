@@ -1,7 +1,7 @@
 // Handling the birds in the picture. Each pointer has its own grip, so two fingers can warm two
 // birds.
 import ./play
-import ./rules/flock { Name }
+import ./rules/flock { Name, fan_margin }
 import ./rules/seats
 import ./rules/shape
 import ./scene/frame
@@ -11,7 +11,7 @@ const tap_slack = 8.0
 const drag_per_notch = 12.0
 
 pub type Part = head | belly | pivot | legs
-pub type Handle = bird(Name, Part)
+pub type Handle = bird(Name, Part) | fan
 
 // A point in the picture.
 data Spot { x: F64, y: F64 }
@@ -41,11 +41,12 @@ pub fn press(event: PointerEvent) {
     :bird(name, :head) => hold_head(name, value_of(handle))
     :bird(name, :belly) => play.touch(name, :warm(true))
     :bird(name, _) => play.select(name)
+    :fan => {}
   }
 }
 
 fn value_of(handle: Handle) -> F64 {
-  :bird(name, part) = handle
+  :bird(name, part) = handle else return F64(play.flock.fan.x)
   member = play.flock.member(name)
   match part {
     :head | :belly => member.bird.swing.tilt
@@ -65,8 +66,17 @@ pub fn move(event: PointerEvent) {
 }
 
 fn drag(grip: Grip, spot: Spot) {
-  :bird(name, part) = grip.handle
+  match grip.handle {
+    :bird(name, part) => drag_bird(name, part, grip, spot)
+    :fan => play.slide_fan(grip.dragged_x(spot).clamp(fan_margin, frame.width - fan_margin))
+  }
+}
 
+fn Grip.dragged_x(self, spot: Spot) -> Int {
+  (@start_value + spot.x - @start.x).round().to_int_clamped()
+}
+
+fn drag_bird(name: Name, part: Part, grip: Grip, spot: Spot) {
   // A key or another finger may have put the bird away.
   seat = play.flock.member(name).seat else return
   match part {
@@ -79,8 +89,7 @@ fn drag(grip: Grip, spot: Spot) {
       play.touch(name, :slide_pivot(notch.round().to_int_clamped(-5, 5)))
     }
     :legs => {
-      (new_seat, stance) =
-        seats.nearest((grip.start_value + spot.x - grip.start.x).to_int_clamped())
+      (new_seat, stance) = seats.nearest(grip.dragged_x(spot))
       play.touch(name, :place(new_seat, stance))
     }
     :belly => {}
@@ -101,7 +110,12 @@ fn hold_head(name: Name, tilt: F64) {
 pub fn lift(event: PointerEvent) {
   grip = @grips.swap_remove(event.id) else return
   release(grip.handle)
-  if not grip.has_moved and grip.handle is :bird(name, :head) { play.touch(name, :flick) }
+  if grip.has_moved { return }
+  match grip.handle {
+    :bird(name, :head) => play.touch(name, :flick)
+    :fan => play.toggle_fan()
+    else => {}
+  }
 }
 
 pub fn cancel(event: PointerEvent) {

@@ -94,3 +94,14 @@ test "a bird that's put away in the middle of a drag stays away" {
   tab.pointer_up()
   expect tab.count(css(".stage .sunny")) == 0
 }
+
+test "a click switches the fan, and a drag slides it as far as the end of its rail" {
+  tab = open_page()
+  grab(tab, 855.0, 56.0)
+  tab.pointer_up()
+  expect tab.count(css(".fan.on")) == 1
+  grab(tab, 875.0, 56.0)
+  point(tab, 5.0, 56.0)
+  tab.pointer_up()
+  expect tab.attribute(css(".fan.on"), "transform") == "translate(50 56)"
+}

@@ -1,6 +1,7 @@
 // The table that's on the page, and the clock that runs it.
-import ./rules/flock { Name, Touch }
+import ./rules/flock { Fan, FanSpot, Name, Touch }
 import ./rules/opening
+import ./rules/seats
 import ./rules/ticks
 
 // A hidden tab gets no frames, so a long gap counts as a short one.
@@ -22,6 +23,23 @@ pub fn touch(name: Name, how: Touch) {
   select(name)
   @flock.touch(name, how)
 }
+
+pub fn toggle_jar(name: Name) {
+  if @flock.is_covered(name) { @flock.lift_jar() } else { touch(name, :cover) }
+}
+
+// Brings the fan over a bird, or turns it off if it's already blowing there.
+pub fn toggle_fan_over(name: Name) {
+  member = @flock.member(name)
+  seat = member.seat else return
+  @flock.fan = Fan {
+    x: seats.feet_x(seat, member.bird.stance),
+    is_on: not @flock.fan.is_aimed_at(member),
+  }
+}
+
+pub fn toggle_fan() { @flock.fan.is_on = not @flock.fan.is_on }
+pub fn slide_fan(x: FanSpot) { @flock.fan.x = x }
 
 task run_clock {
   var last_frame = await Window.next_frame()

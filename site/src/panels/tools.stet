@@ -33,6 +33,17 @@ view BirdTools(member: Member, seat: Seat) {
         <Icon name={icons.pointer}/>"Warm"
       </button>
     </fieldset>
+    <fieldset aria-label="Air">
+      <button
+        aria-pressed={play.flock.fan.is_aimed_at(member)}
+        on.click={play.toggle_fan_over(member.name)}
+      >
+        <Icon name={icons.fan}/>"Fan"
+      </button>
+      <button aria-pressed={@is_covered} on.click={play.toggle_jar(member.name)}>
+        <Icon name={icons.bell}/>"Jar"
+      </button>
+    </fieldset>
     <fieldset disabled={@is_covered} aria-label="Balance">
       <label class="slider">
         "Pivot"

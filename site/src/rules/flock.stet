@@ -7,6 +7,7 @@ import ./ticks
 import ./water { Cup, Stance }
 
 pub const fan_reach = 330
+pub const fan_margin = 50
 
 // The units of water that would take the jar's air from dry to saturated.
 const jar_capacity = 1000.0
@@ -21,7 +22,8 @@ pub table Name | label: Str {
 }
 
 pub type Percent = Int where 0 <= it <= 100
-pub data Fan { x: Int where 0 <= it <= seats.table_length = seats.cup_x(1), is_on: Bool = false }
+pub type FanSpot = Int where fan_margin <= it <= seats.table_length - fan_margin
+pub data Fan { x: FanSpot = seats.cup_x(1), is_on: Bool = false }
 pub data Jar { over: Name, humidity: F64 }
 
 // A bird that has no seat is in the box, where it goes on drying out.
@@ -89,6 +91,9 @@ pub fn Flock.air_around(self, member: Member) -> Air {
   if @jar is some(jar) and jar.over == member.name { return Air { humidity: jar.humidity } }
   Air { humidity: F64(@humidity) / 100.0, breeze: @fan.breeze_on(member) }
 }
+
+// Whether the fan is on, and about right above a bird.
+pub fn Fan.is_aimed_at(self, member: Member) -> Bool { @breeze_on(member) > 0.9 }
 
 fn Fan.breeze_on(self, member: Member) -> F64 {
   seat = member.seat else return 0.0

@@ -6,13 +6,13 @@ const horizon = 345
 const sill = 452
 
 pub view Backdrop() {
-  <g aria-hidden="true">
+  <svg width={width} height={height} aria-hidden="true">
     <Sky/>
     <Lagoon/>
     <Wall/>
     <rect y={sill + 22} width={width} height={height - sill - 22} fill="url(#tabletop)"/>
     <path class="table-edge" d="M 0 {sill + 22} H {width} M 0 {table_y + 32} H {width}"/>
-  </g>
+  </svg>
 }
 
 view Sky() {

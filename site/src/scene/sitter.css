@@ -13,3 +13,11 @@
 .coach { animation: beckon 1.3s ease-in-out infinite alternate var(--motion) }
 
 @keyframes beckon { to { opacity: 0.55 } }
+
+.vapor path { fill: none; stroke: #d9f5ff; stroke-width: 2.5; stroke-linecap: round; animation: rise 2.1s linear infinite var(--motion) }
+
+@keyframes rise {
+  from { opacity: 0 }
+  35% { opacity: 0.9 }
+  to { opacity: 0; translate: 0 -30px }
+}

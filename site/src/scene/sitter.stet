@@ -1,11 +1,12 @@
 // A bird in its seat, with the places where it can be gripped and the finger that's on it.
 import ../gestures { Part }
 import ../play
+import ../rules/bird { Bird }
 import ../rules/flock { Member, Name }
 import ../rules/mood
 import ../rules/opening
 import ../rules/seats { Seat }
-import ../rules/shape { belly_center }
+import ../rules/shape { belly_center, head_center }
 import ./flamingo { Flamingo }
 import ./frame { leg_length, pivot_y }
 
@@ -33,6 +34,7 @@ pub view Sitter(member: Member, seat: Seat) {
       />
       <Handle name={@name} part={:belly} outline="M -85 15 H 44 V 104 H -85 Z"/>
     </Flamingo>
+    <Vapor bird={@bird} rate={@bird.evaporation(play.flock.air_around(member))}/>
     <Handle name={@name} part={:pivot} outline="M -24 -22 h 48 v 42 h -48 Z"/>
   </g>
   if needs_coaching(member) { <Coach x={@x} facing={seats.facing(seat)}/> }
@@ -55,6 +57,26 @@ view Handle(name: Name, part: Part, outline: Literal) {
   </path>
 }
 
+// Wisps rise from wherever the head is, and are fainter when less is evaporating.
+view Vapor(bird: Bird, rate: F64) {
+  if rate == 0.0 { return }
+
+  (ahead, up) = (F64(head_center.ahead), F64(head_center.up))
+  angle = bird.swing.tilt.to_radians()
+  x = ahead * angle.cos() + up * angle.sin()
+  y = ahead * angle.sin() - up * angle.cos()
+
+  <g
+    class="vapor"
+    transform="translate({x.to_fixed(1)} {y.to_fixed(1)})"
+    opacity={min(rate / 30.0, 1.0).to_fixed(2)}
+  >
+    for i in 0..3 {
+      <path d="M {i * 13 - 15} -20 q -6 -6 0 -12 t 0 -12" style.animation-delay="{i * -700}ms"/>
+    }
+  </g>
+}
+
 // Its tip is at the origin, and it points up.
 view Finger(at: Str) {
   <g class="finger" transform={at}>
@@ -65,6 +87,8 @@ view Finger(at: Str) {
 
 fn needs_coaching(member: Member) -> Bool {
   member.name == opening.newcomer
+    and play.selected == member.name
+    and member.bird.stance == :close
     and member.diary.last_splash is none
     and mood.of(play.flock, member) is :dry | :in_hand
 }

@@ -4,7 +4,9 @@ import ../play
 import ../rules/seats
 import ./backdrop { Backdrop }
 import ./coupe { Coupe }
+import ./fan { CeilingFan }
 import ./frame { pivot_y }
+import ./jar { BellJar }
 import ./paints { Paints }
 import ./sitter { Sitter }
 
@@ -24,6 +26,7 @@ pub view Stage() {
     >
       <Paints/>
       <Backdrop/>
+      <CeilingFan fan={play.flock.fan}/>
       for member in play.flock.members {
         if member.seat is some(seat) { <Sitter member={member} seat={seat}/> }
       }
@@ -31,6 +34,9 @@ pub view Stage() {
         <g class="cup cup-{number}" transform="translate({seats.cup_x(number)} {pivot_y})">
           <Coupe cup={play.flock.cups[number]}/>
         </g>
+      }
+      if play.flock.jar is some(jar) {
+        <BellJar key={jar.over.name} jar={jar} member={play.flock.member(jar.over)}/>
       }
     </svg>
   </div>
