@@ -28,13 +28,13 @@ html, body { background: var(--night) }
 
 main { max-width: 110rem; margin-inline: auto; background: var(--night) }
 
-.masthead { display: flex; flex-wrap: wrap; align-items: center; justify-content: space-between; gap: 0.5rem 1rem; padding: 0.9rem 1.25rem 0.5rem }
-.masthead h1 { margin: 0; font-size: 1.75rem; font-weight: 500; line-height: 1.15 }
-.masthead h1 em { color: #ff8fb4 }
-.masthead p { margin: 0; color: var(--muted-foreground) }
 
 button:where(:not(.plain, .primary)) { border-color: #4a3c75; background: #2e2352 }
 button:where(:not(.plain, .primary):enabled:hover) { background: #3d2f6b }
 button[aria-pressed="true"]:not(.plain) { border-color: var(--brass); background: color-mix(in srgb, var(--brass) 24%, var(--panel)); color: #fff0c2 }
 .slider { display: flex; align-items: center; gap: 0.6rem }
 .slider input { flex: 1; min-width: 0 }
+
+.paused { --motion: paused }
+
+@media (prefers-reduced-motion: reduce) { :root { --motion: paused } }

@@ -100,3 +100,46 @@ test "the fan comes to a bird and doubles its pace, until it's turned off" {
   wait(30s)
   expect mood(tab, "rosa") == "Sips every 7.1 s"
 }
+
+test "a pause holds everything still, until a bird is handled" {
+  tab = open_page()
+  tab.click("Pause")
+  before = (text_at(tab, ".cards"), tilt(tab, "rosa"))
+  wait(3s)
+  expect (text_at(tab, ".cards"), tilt(tab, "rosa")) == before
+  tab.click("Dunk")
+  wait(1s)
+  expect wetness(tab, "sunny") == "100% wet" and tab.is_visible("Pause")
+}
+
+test "the same seconds on the table take a quarter as long at 4×, and four times as long at ¼×" {
+  (speed, time) = each(("¼×", 16s), ("1×", 4s), ("4×", 1s))
+  tab = open_page()
+  tab.set_frame_rate(40)
+  tab.click(speed)
+  tab.click("Dunk")
+  wait(time)
+  expect 130.0 < units(tab, "sunny")[1] < 160.0
+}
+
+test "damp air stifles every wet bird" {
+  tab = open_page()
+  tab.type("Humidity", "90")
+  expect tab.count(css(".mood", text: "Stifled by damp air")) == 4
+  expect tab.texts(css(".amount"))[0] == "90%"
+}
+
+test "a cup that's poured away is out of both birds' reach, until a click fills it" {
+  tab = open_page()
+  tab.type("Middle cup", "50")
+  expect mood(tab, "sunny") == "Can't reach the water" and mood(tab, "minty") == mood(tab, "sunny")
+  expect mood(tab, "mango") == "Sips every 6.2 s"
+
+  // Half of 48 above a floor at 60 is 36 below the pivots.
+  expect helpers.numbers_at(tab, ".cup-1 .waterline", "d")[1] == 36.0
+  tab.click("Dunk")
+  wait(2s)
+  expect wetness(tab, "sunny") == "0% wet" and tab.texts(css(".amount"))[2] == "50%"
+  tab.click(css(".cup-1 .bowl"))
+  expect tab.value("Middle cup") == "100"
+}

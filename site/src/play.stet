@@ -1,11 +1,9 @@
-// The table that's on the page, and the clock that runs it.
+// The table that's on the page, and all that can be done to it.
+import ./clock
 import ./rules/flock { Fan, FanSpot, Name, Touch }
 import ./rules/opening
 import ./rules/seats
-import ./rules/ticks
-
-// A hidden tab gets no frames, so a long gap counts as a short one.
-const longest_frame_ms = 100.0
+import ./rules/water { Cup, Percent }
 
 pub var flock = opening.table()
 var chosen = opening.newcomer
@@ -22,6 +20,9 @@ pub fn select(name: Name) { @chosen = name }
 pub fn touch(name: Name, how: Touch) {
   select(name)
   @flock.touch(name, how)
+
+  // These take time to show, so on a paused table they'd seem to do nothing.
+  if how is :dunk | :flick | :hold(_) | :warm(true) { clock.resume() }
 }
 
 pub fn toggle_jar(name: Name) {
@@ -41,14 +42,16 @@ pub fn toggle_fan_over(name: Name) {
 pub fn toggle_fan() { @flock.fan.is_on = not @flock.fan.is_on }
 pub fn slide_fan(x: FanSpot) { @flock.fan.x = x }
 
-task run_clock {
+pub fn set_humidity(percent: Percent) { @flock.humidity = percent }
+pub fn pour(cup: seats.CupNumber, percent: Percent) { @flock.cups[cup] = Cup.filled_to(percent) }
+
+task pass_time {
+  run while not clock.is_paused
+
   var last_frame = await Window.next_frame()
-  var ticks_due = 0.0
   loop {
     now = await Window.next_frame()
-    ticks_due += min(now - last_frame, longest_frame_ms) / 1000.0 / ticks.length
+    for _ in 0..clock.ticks_for(now - last_frame) { @flock.tick() }
     last_frame = now
-    for _ in 0..ticks_due.floor().to_int_clamped() { @flock.tick() }
-    ticks_due -= ticks_due.floor()
   }
 }

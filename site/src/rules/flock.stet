@@ -4,7 +4,7 @@ import ./diary { Diary }
 import ./seats { Seat }
 import ./shape { Degrees, Pivot }
 import ./ticks
-import ./water { Cup, Stance }
+import ./water { Cup, Percent, Stance }
 
 pub const fan_reach = 330
 pub const fan_margin = 50
@@ -21,7 +21,6 @@ pub table Name | label: Str {
   violet       | "Violet"
 }
 
-pub type Percent = Int where 0 <= it <= 100
 pub type FanSpot = Int where fan_margin <= it <= seats.table_length - fan_margin
 pub data Fan { x: FanSpot = seats.cup_x(1), is_on: Bool = false }
 pub data Jar { over: Name, humidity: F64 }

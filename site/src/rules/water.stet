@@ -13,8 +13,12 @@ const full_depth = 48
 // The most that the felt soaks up in one tick.
 const gulp = 12
 
+pub type Percent = Int where 0 <= it <= 100
 pub type Water = Int where 0 <= it <= cup_capacity
 pub data Cup { water: Water = cup_capacity }
+
+pub fn Cup.filled_to(percent: Percent) -> Cup { Cup { water: percent * cup_capacity / 100 } }
+pub fn Cup.percent(self) -> Percent { (@water * 100 + cup_capacity / 2) / cup_capacity }
 
 // The height of the water, in thousandths.
 pub fn Cup.surface(self) -> Int {

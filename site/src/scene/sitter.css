@@ -1,5 +1,4 @@
 .selection { fill: none; stroke: var(--liquid); stroke-width: 2 }
-.nail { fill: #ffe9dc; opacity: 0.8 }
 
 /* Only the handles take the pointer, so that nothing that's drawn can get in their way. */
 .bird, .coach { pointer-events: none }
@@ -13,11 +12,3 @@
 .coach { animation: beckon 1.3s ease-in-out infinite alternate var(--motion) }
 
 @keyframes beckon { to { opacity: 0.55 } }
-
-.vapor path { fill: none; stroke: #d9f5ff; stroke-width: 2.5; stroke-linecap: round; animation: rise 2.1s linear infinite var(--motion) }
-
-@keyframes rise {
-  from { opacity: 0 }
-  35% { opacity: 0.9 }
-  to { opacity: 0; translate: 0 -30px }
-}

@@ -1,12 +1,13 @@
 // A bird in its seat, with the places where it can be gripped and the finger that's on it.
 import ../gestures { Part }
 import ../play
-import ../rules/bird { Bird }
 import ../rules/flock { Member, Name }
 import ../rules/mood
 import ../rules/opening
 import ../rules/seats { Seat }
-import ../rules/shape { belly_center, head_center }
+import ../rules/shape { belly_center }
+import ../rules/ticks
+import ./effects { Finger, Splash, Vapor }
 import ./flamingo { Flamingo }
 import ./frame { leg_length, pivot_y }
 
@@ -34,6 +35,9 @@ pub view Sitter(member: Member, seat: Seat) {
       />
       <Handle name={@name} part={:belly} outline="M -85 15 H 44 V 104 H -85 Z"/>
     </Flamingo>
+    if member.diary.last_splash is some(tick) {
+      <Splash seconds={ticks.to_seconds(play.flock.now - tick)} cup={play.flock.cup_for(member)}/>
+    }
     <Vapor bird={@bird} rate={@bird.evaporation(play.flock.air_around(member))}/>
     <Handle name={@name} part={:pivot} outline="M -24 -22 h 48 v 42 h -48 Z"/>
   </g>
@@ -55,34 +59,6 @@ view Handle(name: Name, part: Part, outline: Literal) {
   >
     <title>{hint(part)}</title>
   </path>
-}
-
-// Wisps rise from wherever the head is, and are fainter when less is evaporating.
-view Vapor(bird: Bird, rate: F64) {
-  if rate == 0.0 { return }
-
-  (ahead, up) = (F64(head_center.ahead), F64(head_center.up))
-  angle = bird.swing.tilt.to_radians()
-  x = ahead * angle.cos() + up * angle.sin()
-  y = ahead * angle.sin() - up * angle.cos()
-
-  <g
-    class="vapor"
-    transform="translate({x.to_fixed(1)} {y.to_fixed(1)})"
-    opacity={min(rate / 30.0, 1.0).to_fixed(2)}
-  >
-    for i in 0..3 {
-      <path d="M {i * 13 - 15} -20 q -6 -6 0 -12 t 0 -12" style.animation-delay="{i * -700}ms"/>
-    }
-  </g>
-}
-
-// Its tip is at the origin, and it points up.
-view Finger(at: Str) {
-  <g class="finger" transform={at}>
-    <path fill="url(#skin)" d="M -14 16 a 14 16 0 0 1 28 0 L 17 95 H -17 Z"/>
-    <path class="nail" d="M -8 13 a 8 9 0 0 1 16 0 v 10 q -8 6 -16 0 Z"/>
-  </g>
 }
 
 fn needs_coaching(member: Member) -> Bool {

@@ -2,4 +2,4 @@
 .stage { padding-inline: var(--margin); overflow: clip }
 svg { display: block; width: 100%; overflow: visible; touch-action: none; user-select: none; -webkit-user-select: none }
 svg.gripping { cursor: grabbing }
-.cup { pointer-events: none }
+.cup { cursor: pointer }

@@ -31,7 +31,12 @@ pub view Stage() {
         if member.seat is some(seat) { <Sitter member={member} seat={seat}/> }
       }
       for number in 0..seats.cup_count {
-        <g class="cup cup-{number}" transform="translate({seats.cup_x(number)} {pivot_y})">
+        <g
+          class="cup cup-{number}"
+          transform="translate({seats.cup_x(number)} {pivot_y})"
+          on.click={play.pour(number, 100)}
+        >
+          <title>"Click to fill the cup"</title>
           <Coupe cup={play.flock.cups[number]}/>
         </g>
       }

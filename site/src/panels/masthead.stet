@@ -1,0 +1,28 @@
+// The title, and the controls that apply to the whole page.
+import icons { Icon }
+import ../clock { Speed }
+
+pub view Masthead() {
+  <header>
+    <hgroup>
+      <h1>"Glass Flamingos " <em>"That Sip"</em></h1>
+      <p>"No batteries and no springs. They run on a wet head."</p>
+    </hgroup>
+    <div class="controls">
+      <button
+        class="icon"
+        aria-label={if clock.is_paused { "Play" } else { "Pause" }}
+        on.click={clock.toggle_pause()}
+      >
+        <Icon name={if clock.is_paused { icons.play } else { icons.pause }}/>
+      </button>
+      <div class="speeds" role="group" aria-label="Speed">
+        for speed in Speed.all {
+          <button aria-pressed={clock.speed == speed} on.click={clock.set_speed(speed)}>
+            {speed.label}
+          </button>
+        }
+      </div>
+    </div>
+  </header>
+}
