@@ -38,3 +38,9 @@ button[aria-pressed="true"]:not(.plain) { border-color: var(--brass); background
 .paused { --motion: paused }
 
 @media (prefers-reduced-motion: reduce) { :root { --motion: paused } }
+
+.studies { display: grid; grid-template-columns: minmax(0, 5fr) minmax(0, 7fr); gap: 0.5rem; margin: 0.5rem var(--margin) 0 }
+.panel { padding: 0.9rem; border: 1px solid var(--rule); border-radius: 0.7rem; background: var(--panel) }
+.panel > header { display: flex; flex-wrap: wrap; align-items: baseline; gap: 0 0.75rem }
+.panel h2 { margin: 0; font: 500 1.4rem var(--font-heading) }
+.panel > header p { margin: 0; color: var(--faint); font-size: 0.85rem }

@@ -1,5 +1,7 @@
 import ./clock
 import ./panels/cards { Cards }
+import ./panels/charts { Charts }
+import ./panels/close_up { CloseUp }
 import ./panels/masthead { Masthead }
 import ./panels/room { Room }
 import ./panels/tools { Tools }
@@ -12,5 +14,6 @@ view Page() {
     <Cards/>
     <Tools/>
     <Room/>
+    <div class="studies"><CloseUp/><Charts/></div>
   </main>
 }

@@ -1,19 +1,24 @@
 // The table that's on the page, and all that can be done to it.
 import ./clock
 import ./rules/flock { Fan, FanSpot, Name, Touch }
-import ./rules/opening
+import ./rules/history
+import ./rules/opening { Opening }
 import ./rules/seats
 import ./rules/water { Cup, Percent }
 
-pub var flock = opening.table()
+var first = Opening()
+pub var flock = @first.flock
+pub var past = @first.past
 var chosen = opening.newcomer
 
+// The birds on the table, from left to right.
+pub live seated = @flock.members
+  .filter(it => it.seat is not none)
+  .sorted_by(it => it.seat else 0)
+  .map(it => it.name)
+
 // The bird that the tools work on. If the chosen one has been put away, it's any that's still out.
-pub live selected: Name? = if @flock.member(@chosen).seat is not none {
-  @chosen
-} else {
-  @flock.members.first_where(it => it.seat is not none)?.name
-}
+pub live selected: Name? = if @seated.has(@chosen) { @chosen } else { @seated.first() }
 
 pub fn select(name: Name) { @chosen = name }
 
@@ -45,13 +50,18 @@ pub fn slide_fan(x: FanSpot) { @flock.fan.x = x }
 pub fn set_humidity(percent: Percent) { @flock.humidity = percent }
 pub fn pour(cup: seats.CupNumber, percent: Percent) { @flock.cups[cup] = Cup.filled_to(percent) }
 
+fn tick() {
+  @flock.tick()
+  if history.is_due(@flock) { @past.record(@flock) }
+}
+
 task pass_time {
   run while not clock.is_paused
 
   var last_frame = await Window.next_frame()
   loop {
     now = await Window.next_frame()
-    for _ in 0..clock.ticks_for(now - last_frame) { @flock.tick() }
+    for _ in 0..clock.ticks_for(now - last_frame) { tick() }
     last_frame = now
   }
 }

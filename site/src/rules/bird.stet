@@ -38,6 +38,10 @@ pub fn Bird.pose(self) -> Pose { Pose { degrees: @swing.degrees(), pivot: @pivot
 
 pub fn Bird.is_uncovered(self) -> Bool { @liquid.is_uncovered(@pose()) }
 
+pub fn Bird.is_climbing(self) -> Bool {
+  not @is_uncovered() and @liquid.head < liquid.head_capacity and @flow_rate() > 2.0
+}
+
 pub fn Bird.flick(edit self) {
   @hand = :away
   @swing.push(flick_speed)
