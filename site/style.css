@@ -26,7 +26,7 @@ html, body { background: var(--night) }
 .skye { --liquid: #54b9ff }
 .violet { --liquid: #bb8cff }
 
-main { max-width: 110rem; margin-inline: auto; background: var(--night) }
+main { max-width: 110rem; margin-inline: auto; padding-bottom: var(--margin); background: var(--night) }
 
 
 button:where(:not(.plain, .primary)) { border-color: #4a3c75; background: #2e2352 }

@@ -1,7 +1,9 @@
+import widgets/toasts
 import ./clock
 import ./panels/cards { Cards }
 import ./panels/charts { Charts }
 import ./panels/close_up { CloseUp }
+import ./panels/field_notes { FieldNotes }
 import ./panels/masthead { Masthead }
 import ./panels/room { Room }
 import ./panels/tools { Tools }
@@ -15,5 +17,7 @@ view Page() {
     <Tools/>
     <Room/>
     <div class="studies"><CloseUp/><Charts/></div>
+    <FieldNotes/>
+    <toasts.ToastList/>
   </main>
 }

@@ -1,5 +1,6 @@
 // The table that's on the page, and all that can be done to it.
 import ./clock
+import ./notebook
 import ./rules/flock { Fan, FanSpot, Name, Touch }
 import ./rules/history
 import ./rules/opening { Opening }
@@ -52,7 +53,10 @@ pub fn pour(cup: seats.CupNumber, percent: Percent) { @flock.cups[cup] = Cup.fil
 
 fn tick() {
   @flock.tick()
-  if history.is_due(@flock) { @past.record(@flock) }
+  if history.is_due(@flock) {
+    @past.record(@flock)
+    notebook.look_at(@flock)
+  }
 }
 
 task pass_time {

@@ -9,7 +9,7 @@ const bow_ends = 45
 const memory = 120 * ticks.per_second
 
 // `is_sip` says whether the beak reached the water.
-pub data Nod { tick: Int, is_by_hand: Bool, is_sip: Bool = false }
+pub data Nod { tick: Int, is_by_hand: Bool, was_dry: Bool = false, is_sip: Bool = false }
 
 pub data Diary { nods: List<Nod> = [], is_bowed: Bool = false, last_splash: Int? = none }
 
@@ -19,13 +19,19 @@ pub fn Diary.note(edit self, now: Int, bird: Bird, is_in_water: Bool) {
   if not @is_bowed and (degrees >= bow_begins or is_in_water) {
     @is_bowed = true
     @nods.retain(nod => now - nod.tick < memory)
-    @nods.push(Nod { tick: now, is_by_hand: bird.hand != :away })
+    @nods.push(Nod { tick: now, is_by_hand: bird.hand != :away, was_dry: bird.felt.water == 0 })
   }
 
   if is_in_water and edit @nods.last() is some(nod) and not nod.is_sip {
     nod.is_sip = true
     @last_splash = now
   }
+}
+
+// Returns the latest nod, unless that was by hand.
+pub fn Diary.latest_own_nod(self) -> Nod? {
+  nod = try @nods.last()
+  if nod.is_by_hand { none } else { nod }
 }
 
 pub fn Diary.seconds_since_nod(self, now: Int) -> F64? {

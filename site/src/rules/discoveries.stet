@@ -1,0 +1,84 @@
+// Things for the player to find out, and how to tell that they have.
+import json { Json }
+import ./flock { Flock, Member }
+import ./liquid
+import ./mood
+import ./opening
+
+// A bird that hasn't nodded for this long has stopped.
+const still_seconds = 15.0
+
+pub type Discovery =
+  | first_sip
+  | whole_flock
+  | hand_engine
+  | tailwind
+  | under_glass
+  | just_short
+  | face_first
+  | stubborn
+  | slow_dance
+
+pub Discovery is Json
+
+pub table title(discovery: Discovery) -> Str {
+  :first_sip   => "First sip"
+  :whole_flock => "A flamboyance"
+  :hand_engine => "Hand engine"
+  :tailwind    => "Tailwind"
+  :under_glass => "Under glass"
+  :just_short  => "Just short"
+  :face_first  => "Face first"
+  :stubborn    => "Too proud to bow"
+  :slow_dance  => "Slow dance"
+}
+
+pub table challenge(discovery: Discovery) -> Str {
+  :first_sip   => "Get Sunny into a steady rhythm."
+  :whole_flock => "Have all six birds in a steady rhythm at once."
+  :hand_engine => "Make a dry bird bow, without touching its head."
+  :tailwind    => "Get a steady sip in under 4 seconds."
+  :under_glass => "Use the jar to bring a wet bird to a stop."
+  :just_short  => "Have a bird bow by itself, and miss the water."
+  :face_first  => "Leave a bird unable to get up."
+  :stubborn    => "Fill a bird's head to the top, with no hope of a sip."
+  :slow_dance  => "Keep a steady rhythm that's slower than 15 seconds."
+}
+
+pub table lesson(discovery: Discovery) -> Str {
+  :first_sip   => "It's a heat engine. The room warms the belly, and evaporation cools the head."
+  :whole_flock => "That's the word for a flock of flamingos. This one runs until the cups are low."
+  :hand_engine => "Only the gap in temperature matters, so a warm belly does as well as a cold head."
+  :tailwind    => "Moving air and dry air both take water faster, so the head cools sooner."
+  :under_glass => "It has water to spare, but nowhere to put the vapor. It ran on dry air all along."
+  :just_short  => "The neck drains all the same, so it goes on nodding until its felt dries out."
+  :face_first  => "With the pivot that low, the drained belly can't haul the head back up."
+  :stubborn    => "With the pivot that high it never tips, so the neck's end is never uncovered."
+  :slow_dance  => "Its pace is a hygrometer. The damper the air, the longer each nod takes."
+}
+
+pub fn is_showing(discovery: Discovery, flock: Flock) -> Bool {
+  if discovery == :whole_flock {
+    return flock.members.all(it => mood.of(flock, it) is :steady(_))
+  }
+
+  flock.members.any(it => it.seat is not none and is_shown_by(it, discovery, flock))
+}
+
+fn is_shown_by(member: Member, discovery: Discovery, flock: Flock) -> Bool {
+  state = mood.of(flock, member)
+  diary = member.diary
+  own_nod = diary.latest_own_nod()
+  match discovery {
+    :first_sip => member.name == opening.newcomer and state is :steady(_)
+    :whole_flock => false
+    :hand_engine => state == :warmed and diary.is_bowed and own_nod?.was_dry == true
+    :tailwind => state is :steady(seconds) and seconds < 4.0
+    :under_glass =>
+      state == :stifled(true) and (diary.seconds_since_nod(flock.now) else 0.0) > still_seconds
+    :just_short => state == :out_of_reach and not diary.is_bowed and own_nod?.is_sip == false
+    :face_first => state == :face_down
+    :stubborn => state == :too_steady and member.bird.liquid.head == liquid.head_capacity
+    :slow_dance => state is :steady(seconds) and seconds > 15.0
+  }
+}

@@ -1,0 +1,54 @@
+import ./flock { Fan }
+import ./helpers { run }
+import ./opening { Opening }
+
+// Lets time pass, and returns all that was discovered meanwhile.
+fn found_within(edit flock: Flock, seconds: Int) -> List<Discovery> {
+  var found = Set<Discovery>()
+  for tick in 0..seconds * 200 {
+    flock.tick()
+    if tick % 40 != 0 { continue }
+    for discovery in Discovery.all {
+      if is_showing(discovery, flock) { found.add(discovery) }
+    }
+  }
+
+  Discovery.all.filter(it => found.has(it))
+}
+
+test "nothing is discovered by just watching" {
+  var flock = Opening().flock
+  expect found_within(edit flock, 300).is_empty()
+}
+
+test "each challenge can be met from the opening table, and gives no other away" {
+  discovery = each(Discovery.all)
+  var flock = Opening().flock, expected: List<Discovery> = [discovery]
+  match discovery {
+    :first_sip => flock.touch(:sunny, :dunk)
+    :whole_flock => {
+      flock.touch(:violet, :place(5, :close))
+      flock.touch(:violet, :dunk)
+      flock.touch(:sunny, :dunk)
+      expected = [:first_sip, :whole_flock]
+    }
+    :hand_engine => flock.touch(:sunny, :warm(true))
+    :tailwind => flock.fan = Fan { x: 135, is_on: true }
+    :under_glass => flock.touch(:rosa, :cover)
+    :just_short => flock.touch(:rosa, :place(0, :back))
+    :face_first => flock.touch(:rosa, :slide_pivot(-4))
+    :stubborn => flock.touch(:rosa, :slide_pivot(4))
+    :slow_dance => flock.humidity = 70
+  }
+
+  expect found_within(edit flock, 90) == expected
+}
+
+test "a miss by hand isn't the bird's own, and a wet bird that's warmed isn't a hand engine" {
+  var flock = Opening().flock
+  flock.touch(:sunny, :place(2, :back))
+  flock.touch(:sunny, :dunk)
+  flock.touch(:rosa, :warm(true))
+  run(edit flock, 1)
+  expect found_within(edit flock, 30).is_empty()
+}
