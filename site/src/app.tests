@@ -143,3 +143,12 @@ test "a cup that's poured away is out of both birds' reach, until a click fills 
   tab.click(css(".cup-1 .bowl"))
   expect tab.value("Middle cup") == "100"
 }
+
+test "the chimes are off until they're asked for, and the birds sip on while they ring" {
+  tab = open_page()
+  chimes = css("button", text: "Chimes")
+  expect tab.attribute(chimes, "aria-pressed") == "false"
+  tab.click("Chimes")
+  wait(10s)
+  expect tab.attribute(chimes, "aria-pressed") == "true" and mood(tab, "rosa") == "Sips every 7.1 s"
+}

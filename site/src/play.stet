@@ -1,4 +1,5 @@
 // The table that's on the page, and all that can be done to it.
+import ./chimes
 import ./clock
 import ./notebook
 import ./rules/flock { Fan, FanSpot, Name, Touch }
@@ -53,6 +54,10 @@ pub fn pour(cup: seats.CupNumber, percent: Percent) { @flock.cups[cup] = Cup.fil
 
 fn tick() {
   @flock.tick()
+  for member in @flock.members {
+    if member.diary.last_splash == @flock.now { chimes.ring(member.name) }
+  }
+
   if history.is_due(@flock) {
     @past.record(@flock)
     notebook.look_at(@flock)

@@ -1,5 +1,6 @@
 // The title, and the controls that apply to the whole page.
 import icons { Icon }
+import ../chimes
 import ../clock { Speed }
 
 pub view Masthead() {
@@ -23,6 +24,10 @@ pub view Masthead() {
           </button>
         }
       </div>
+      <button aria-pressed={chimes.is_on} on.click={chimes.toggle()}>
+        <Icon name={if chimes.is_on { icons.volume_2 } else { icons.volume_x }}/>
+        <span>"Chimes"</span>
+      </button>
     </div>
   </header>
 }
