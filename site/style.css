@@ -32,6 +32,7 @@ main { max-width: 110rem; margin-inline: auto; padding-bottom: var(--margin); ba
 button:where(:not(.plain, .primary)) { border-color: #4a3c75; background: #2e2352 }
 button:where(:not(.plain, .primary):enabled:hover) { background: #3d2f6b }
 button[aria-pressed="true"]:not(.plain) { border-color: var(--brass); background: color-mix(in srgb, var(--brass) 24%, var(--panel)); color: #fff0c2 }
+dialog, .toast { border: 1px solid #4a3c75; background: #271d48 }
 .slider { display: flex; align-items: center; gap: 0.6rem }
 .slider input { flex: 1; min-width: 0 }
 

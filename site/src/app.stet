@@ -1,5 +1,6 @@
 import widgets/toasts
 import ./clock
+import ./keys
 import ./panels/cards { Cards }
 import ./panels/charts { Charts }
 import ./panels/close_up { CloseUp }
@@ -10,7 +11,7 @@ import ./panels/tools { Tools }
 import ./scene/stage { Stage }
 
 view Page() {
-  <main class="dark" class.paused={clock.is_paused}>
+  <main class="dark" class.paused={clock.is_paused} on.keydown={keys.press(event)}>
     <Masthead/>
     <Stage/>
     <Cards/>

@@ -77,6 +77,11 @@ test "the jar keeps hands off, mists up and stops its bird, while the others go 
 
   // Air that's 60% dry loses 3% of that dryness a second, which leaves about 15%.
   expect 83.0 <= helpers.numbers_in(text_at(tab, ".jar text"))[0] <= 87.0
+}
+
+test "a click on the jar lifts it" {
+  tab = open_page()
+  tab.click("Jar")
   tab.click(css(".jar"))
   expect tab.count(css(".jar")) == 0 and tab.is_enabled("Dunk")
 }

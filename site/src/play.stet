@@ -24,6 +24,19 @@ pub live selected: Name? = if @seated.has(@chosen) { @chosen } else { @seated.fi
 
 pub fn select(name: Name) { @chosen = name }
 
+// Selects the next bird to the left or the right, and goes round at the ends.
+pub fn select_beside(name: Name, step: Int) {
+  at = @seated.find(name) else return
+  select(@seated[(at + step).floor_mod(@seated.size)])
+}
+
+pub fn start_over() {
+  @flock = @first.flock
+  @past = @first.past
+  @chosen = opening.newcomer
+  clock.set_speed(:normal)
+}
+
 pub fn touch(name: Name, how: Touch) {
   select(name)
   @flock.touch(name, how)
@@ -31,6 +44,8 @@ pub fn touch(name: Name, how: Touch) {
   // These take time to show, so on a paused table they'd seem to do nothing.
   if how is :dunk | :flick | :hold(_) | :warm(true) { clock.resume() }
 }
+
+pub fn toggle_warmth(name: Name) { touch(name, :warm(not @flock.member(name).bird.is_warmed)) }
 
 pub fn toggle_jar(name: Name) {
   if @flock.is_covered(name) { @flock.lift_jar() } else { touch(name, :cover) }

@@ -2,8 +2,11 @@
 import icons { Icon }
 import ../chimes
 import ../clock { Speed }
+import ./help { Help }
 
 pub view Masthead() {
+  var shows_help = false
+
   <header>
     <hgroup>
       <h1>"Glass Flamingos " <em>"That Sip"</em></h1>
@@ -28,6 +31,10 @@ pub view Masthead() {
         <Icon name={if chimes.is_on { icons.volume_2 } else { icons.volume_x }}/>
         <span>"Chimes"</span>
       </button>
+      <button class="icon" aria-label="How to play" on.click={@shows_help = true}>
+        <Icon name={icons.circle_question_mark}/>
+      </button>
     </div>
   </header>
+  if @shows_help { <Help on.close={@shows_help = false}/> }
 }

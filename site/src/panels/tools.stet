@@ -29,7 +29,7 @@ view BirdTools(member: Member, seat: Seat) {
     <fieldset disabled={@is_covered} aria-label="By hand">
       <button class="primary" on.click={touch(:dunk)}><Icon name={icons.droplets}/>"Dunk"</button>
       <button on.click={touch(:flick)}><Icon name={icons.zap}/>"Flick"</button>
-      <button aria-pressed={@bird.is_warmed} on.click={touch(:warm(not @bird.is_warmed))}>
+      <button aria-pressed={@bird.is_warmed} on.click={play.toggle_warmth(member.name)}>
         <Icon name={icons.pointer}/>"Warm"
       </button>
     </fieldset>

@@ -1,0 +1,36 @@
+// The keyboard's shortcuts, which work on the selected bird.
+import widgets/shortcuts { Command }
+import ./clock
+import ./play
+
+pub type Shortcut = dunk | flick | warm | fan | jar | previous | next | pause
+
+pub const commands: List<Command<Shortcut>> = [
+  Command { id: :dunk, label: "Dunk", keys: "d" },
+  Command { id: :flick, label: "Flick", keys: "f" },
+  Command { id: :warm, label: "Warm, or stop warming", keys: "w" },
+  Command { id: :fan, label: "Bring the fan, or stop it", keys: "b" },
+  Command { id: :jar, label: "Lower or lift the jar", keys: "j" },
+  Command { id: :previous, label: "Select the bird to the left", keys: "[" },
+  Command { id: :next, label: "Select the bird to the right", keys: "]" },
+  Command { id: :pause, label: "Pause or play", keys: "p" },
+]
+
+var listener = shortcuts.Listener()
+
+pub fn press(event: KeyEvent) {
+  // A key that's held would otherwise switch the jar or the fan on and off many times a second.
+  if event.repeat { return }
+  shortcut = @listener.press(event, commands) else return
+  match (shortcut, play.selected) {
+    (:pause, _) => clock.toggle_pause()
+    (_, none) => {}
+    (:dunk, some(name)) => play.touch(name, :dunk)
+    (:flick, some(name)) => play.touch(name, :flick)
+    (:warm, some(name)) => play.toggle_warmth(name)
+    (:fan, some(name)) => play.toggle_fan_over(name)
+    (:jar, some(name)) => play.toggle_jar(name)
+    (:previous, some(name)) => play.select_beside(name, -1)
+    (:next, some(name)) => play.select_beside(name, 1)
+  }
+}

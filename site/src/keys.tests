@@ -1,0 +1,52 @@
+import test_tabs { css, wait }
+import ./helpers { mood, open_page, seating, text_at, tilt, wetness }
+
+with test_tabs
+
+test "each key does what the help says" {
+  tab = open_page()
+  tab.press("f")
+  wait(400ms)
+  expect tilt(tab, "sunny") > 20.0
+  tab.press("d")
+  wait(2s)
+  expect wetness(tab, "sunny") != "0% wet"
+  tab.press("w")
+  expect mood(tab, "sunny") == "Warmed by a finger"
+  tab.press("b")
+  expect tab.attribute(css(".fan.on"), "transform") == "translate(705 56)"
+  tab.press("]")
+  tab.press("j")
+  expect mood(tab, "minty") == "Under the jar"
+  tab.press("p")
+  expect tab.is_visible("Play")
+}
+
+test "the selection goes round the ends, past the free seat" {
+  tab = open_page()
+  for _ in 0..3 { tab.press("[") }
+  expect text_at(tab, ".selected button") == "Skye"
+}
+
+test "keys can't reach into the jar, and do nothing at an empty table" {
+  tab = open_page()
+  for key in ["j", "d", "w"] { tab.press(key) }
+  wait(2s)
+  expect wetness(tab, "sunny") == "0% wet" and mood(tab, "sunny") == "Under the jar"
+  tab.press("j")
+  for _ in 0..5 { tab.click("Put away") }
+  for key in ["j", "d", "]", "b"] { tab.press(key) }
+  expect tab.count(css(".jar")) == 0 and tab.count(css(".fan.on")) == 0
+}
+
+test "a reset brings back the opening table, and keeps the field notes" {
+  tab = open_page()
+  tab.click("Warm")
+  wait(6s)
+  tab.click("Put away")
+  tab.type("Humidity", "95")
+  tab.click("How to play")
+  tab.click("Reset the table")
+  expect seating(tab)[2] == "Sunny" and wetness(tab, "sunny") == "0% wet"
+  expect tab.value("Humidity") == "40" and text_at(tab, ".tally") == "1 of 9 discovered"
+}
