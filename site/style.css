@@ -45,3 +45,8 @@ dialog, .toast { border: 1px solid #4a3c75; background: #271d48 }
 .panel > header { display: flex; flex-wrap: wrap; align-items: baseline; gap: 0 0.75rem }
 .panel h2 { margin: 0; font: 500 1.4rem var(--font-heading) }
 .panel > header p { margin: 0; color: var(--faint); font-size: 0.85rem }
+
+@media (width < 52rem) {
+  :root { --margin: 0.5rem }
+  .studies { grid-template-columns: minmax(0, 1fr) }
+}

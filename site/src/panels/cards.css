@@ -29,3 +29,13 @@ dl div:nth-child(3) .degrees { color: var(--head-ink) }
 
 .vacancy { display: flex; align-items: center; justify-content: center; gap: 0.4rem; border: 1px dashed var(--faint); border-radius: 0.7rem; color: var(--faint) }
 .vacancy:hover { color: var(--foreground) }
+
+/* A tablet has each cup's two cards one above the other, and a phone has just one cup's. */
+@media (40rem <= width < 70rem) {
+  .cards { grid-template: 1fr 1fr / repeat(3, minmax(0, 1fr)); grid-auto-flow: column }
+}
+
+@media (width < 40rem) {
+  .cards { grid-template-columns: repeat(2, minmax(0, 1fr)) }
+  .elsewhere { display: none }
+}

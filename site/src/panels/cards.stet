@@ -1,5 +1,6 @@
 // A card below each seat, with the readings of the bird that's in it.
 import icons { Icon }
+import ../camera
 import ../play
 import ../rules/flock { Member }
 import ../rules/liquid { Liquid }
@@ -9,7 +10,7 @@ import ../rules/seats { Seat }
 pub view Cards() {
   <ul class="cards" aria-label="The flock" tabindex="-1">
     for seat in 0..seats.seat_count {
-      <li class="seat-{seat}">
+      <li class.elsewhere={seats.cup_of(seat) != camera.cup}>
         if play.flock.sitter(seat) is some(member) {
           <Card member={member}/>
         } else {

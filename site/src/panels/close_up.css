@@ -10,3 +10,6 @@ li { margin: 0; padding: 0.4rem 0.6rem; border: 1px solid var(--rule); border-ra
 li strong { display: block; font-size: 0.9rem; counter-increment: step }
 li strong::before { content: counter(step) ". " }
 li.lit { border-color: var(--liquid); background: color-mix(in srgb, var(--liquid) 14%, transparent); color: var(--foreground) }
+
+/* The sum would otherwise wrap and unwrap as its numbers change. */
+@media (width < 70rem) { .sum strong { display: block } }

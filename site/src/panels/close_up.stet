@@ -7,7 +7,10 @@ import ../scene/flamingo { Flamingo }
 
 pub view CloseUp() {
   <section class="panel" aria-labelledby="close-up">
-    <header><h2 id="close-up">"How it works"</h2></header>
+    <header>
+      <h2 id="close-up">"How it works"</h2>
+      <p>"Rings mark the beak's tip and the neck's lower end."</p>
+    </header>
     if play.selected is some(name) {
       <Workings member={play.flock.member(name)}/>
     } else {

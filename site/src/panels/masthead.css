@@ -4,3 +4,11 @@ h1 em { color: #ff8fb4 }
 p { margin: 0; color: var(--faint) }
 .controls { display: flex; gap: 0.5rem }
 .speeds { display: flex; gap: 2px }
+.score { display: flex; align-items: center; gap: 0.35rem; margin-right: 0.5rem; color: var(--brass); text-decoration: none }
+
+@media (width < 40rem) {
+  h1 { font-size: 1.5rem }
+  p { font-size: 0.85rem }
+  .controls { flex: 1; justify-content: space-between }
+  .score, .word { display: none }
+}

@@ -2,6 +2,8 @@
 import icons { Icon }
 import ../chimes
 import ../clock { Speed }
+import ../notebook
+import ../rules/discoveries { Discovery }
 import ./help { Help }
 
 pub view Masthead() {
@@ -13,6 +15,9 @@ pub view Masthead() {
       <p>"No batteries and no springs. They run on a wet head."</p>
     </hgroup>
     <div class="controls">
+      <a class="score" href="#field-notes">
+        <Icon name={icons.sparkles}/>"{notebook.found.size} of {Discovery.all.size} field notes"
+      </a>
       <button
         class="icon"
         aria-label={if clock.is_paused { "Play" } else { "Pause" }}
@@ -27,9 +32,9 @@ pub view Masthead() {
           </button>
         }
       </div>
-      <button aria-pressed={chimes.is_on} on.click={chimes.toggle()}>
+      <button aria-label="Chimes" aria-pressed={chimes.is_on} on.click={chimes.toggle()}>
         <Icon name={if chimes.is_on { icons.volume_2 } else { icons.volume_x }}/>
-        <span>"Chimes"</span>
+        <span class="word">"Chimes"</span>
       </button>
       <button class="icon" aria-label="How to play" on.click={@shows_help = true}>
         <Icon name={icons.circle_question_mark}/>

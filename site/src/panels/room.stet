@@ -21,18 +21,12 @@ pub view Room() {
   </section>
 }
 
-table cup_name(number: CupNumber) -> Str {
-  0    => "Left cup"
-  1    => "Middle cup"
-  else => "Right cup"
-}
-
 view CupLevel(number: CupNumber) {
   live percent = play.flock.cups[number].percent()
 
   <div>
     <label class="slider">
-      {cup_name(number)}
+      {seats.cup_name(number)}
       <input type="range" min="0" max="100" value={@percent} on.input={play.pour(number, value)}/>
     </label>
     <span class="amount">"{@percent}%"</span>

@@ -4,3 +4,11 @@
 .toolbar { display: flex; flex-wrap: wrap; justify-content: space-between; gap: 0.6rem 1.25rem; margin-top: 0.55rem }
 fieldset { display: flex; flex-flow: row wrap; align-items: center; gap: 0.4rem; margin: 0; padding: 0; border: 0 }
 .notch { width: 3.4rem; color: var(--faint); font-size: 0.85rem }
+
+/* The advice changes length as the bird does things, so it goes below the buttons, which stay put. */
+@media (width < 40rem) {
+  .tools { display: flex; flex-direction: column-reverse; gap: 0.6rem }
+  .toolbar { margin: 0; column-gap: 0.4rem }
+  .advice { min-height: 4.8em }
+  fieldset, fieldset > :not(.icon, .notch) { flex-grow: 1 }
+}

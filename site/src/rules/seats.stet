@@ -9,6 +9,12 @@ pub const table_length = cup_count * room_per_cup
 pub type CupNumber = Int where 0 <= it < cup_count
 pub type Seat = Int where 0 <= it < seat_count
 
+pub table cup_name(number: CupNumber) -> Str {
+  0    => "Left cup"
+  1    => "Middle cup"
+  else => "Right cup"
+}
+
 pub fn cup_of(seat: Seat) -> CupNumber { seat / 2 }
 
 // This is 1 for a bird that faces right, and -1 for one that faces left.

@@ -1,4 +1,5 @@
 // The picture of the table, with everything on it.
+import ../camera
 import ../gestures
 import ../play
 import ../rules/seats
@@ -11,7 +12,7 @@ import ./paints { Paints }
 import ./sitter { Sitter }
 
 pub view Stage() {
-  <div class="stage">
+  <div class="stage at-cup-{camera.cup}">
     <svg
       viewBox="0 0 {frame.width} {frame.height}"
       role="img"
@@ -45,4 +46,15 @@ pub view Stage() {
       }
     </svg>
   </div>
+  <nav aria-label="Cups">
+    for number in 0..seats.cup_count {
+      <button
+        aria-label="See the {seats.cup_name(number).lower_ascii()}"
+        aria-pressed={camera.cup == number}
+        on.click={camera.turn_to(number)}
+      >
+        {seats.cup_name(number)}
+      </button>
+    }
+  </nav>
 }
