@@ -157,3 +157,12 @@ test "the chimes are off until they're asked for, and the birds sip on while the
   wait(10s)
   expect tab.attribute(chimes, "aria-pressed") == "true" and mood(tab, "rosa") == "Sips every 7.1 s"
 }
+
+test "a bird that's moved toward the jar goes round it" {
+  tab = open_page()
+  tab.click("Mango")
+  tab.click("Jar")
+  tab.click("Sunny")
+  tab.click("Move left")
+  expect seating(tab)[..3] == ["Sunny", "Mango", "Rosa"]
+}

@@ -58,10 +58,15 @@ view BirdTools(member: Member, seat: Seat) {
       <span class="notch">{notch_name(@bird.pivot)}</span>
     </fieldset>
     <fieldset disabled={@is_covered} aria-label="Place">
-      <MoveButton member={member} to={Seat.of(seat - 1)} label="Move left" icon={icons.arrow_left}/>
       <MoveButton
         member={member}
-        to={Seat.of(seat + 1)}
+        to={play.flock.seat_beside(seat, -1)}
+        label="Move left"
+        icon={icons.arrow_left}
+      />
+      <MoveButton
+        member={member}
+        to={play.flock.seat_beside(seat, 1)}
         label="Move right"
         icon={icons.arrow_right}
       />

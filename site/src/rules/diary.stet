@@ -11,9 +11,15 @@ const memory = 120 * ticks.per_second
 // `is_sip` says whether the beak reached the water.
 pub data Nod { tick: Int, is_by_hand: Bool, was_dry: Bool = false, is_sip: Bool = false }
 
-pub data Diary { nods: List<Nod> = [], is_bowed: Bool = false, last_splash: Int? = none }
+pub data Diary {
+  nods: List<Nod> = [],
+  is_bowed: Bool = false,
+  last_splash: Int? = none,
+  last_handled: Int = 0,
+}
 
 pub fn Diary.note(edit self, now: Int, bird: Bird, is_in_water: Bool) {
+  if bird.hand != :away { @last_handled = now }
   degrees = bird.swing.degrees()
   if degrees < bow_ends { @is_bowed = false }
   if not @is_bowed and (degrees >= bow_begins or is_in_water) {
@@ -36,6 +42,15 @@ pub fn Diary.latest_own_nod(self) -> Nod? {
 
 pub fn Diary.seconds_since_nod(self, now: Int) -> F64? {
   ticks.to_seconds(now - (try @nods.last()).tick)
+}
+
+// How long the bird has stayed in its bow with no hand to hold it there.
+pub fn Diary.seconds_down(self, now: Int) -> F64 {
+  if @is_bowed and @nods.last() is some(nod) {
+    ticks.to_seconds(now - max(nod.tick, @last_handled))
+  } else {
+    0.0
+  }
 }
 
 // Returns the seconds between nods, if the last two gaps were alike, the bird ended both by itself,

@@ -76,6 +76,16 @@ pub fn Flock.sitter(self, seat: Seat) -> read Member? {
   @members.first_where(it => it.seat == seat)
 }
 
+// Returns the next seat to the left or the right that a bird could move to, which isn't the jar's.
+pub fn Flock.seat_beside(self, seat: Seat, step: Int) -> Seat? {
+  next = try Seat.of(seat + step)
+  if @sitter(next) is some(member) and @is_covered(member.name) {
+    Seat.of(next + step)
+  } else {
+    next
+  }
+}
+
 pub fn Flock.next_in_box(self) -> Name? { @members.first_where(it => it.seat is none)?.name }
 
 pub fn Flock.is_covered(self, name: Name) -> Bool { @jar?.over == name }

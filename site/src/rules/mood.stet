@@ -1,13 +1,16 @@
 // How a bird is getting on, and if it's stopping, why.
 import ./flock { Flock, Member }
-import ./shape { Pose }
+import ./shape { Pivot, Pose }
 import ./warmth
 
 // With the pivot in this notch or a higher one, even a full head won't tip a bird.
 const too_high = 4
 
-// A head has to get about this many degrees colder than the belly to tip a bird.
-const chill_to_tip = 3.1
+// How many degrees colder than the room a head has to be able to get, for its bird to keep tipping.
+// These were measured from the simulation, and a test holds them to it.
+fn chill_to_tip(pivot: Pivot) -> F64 {
+  if pivot <= -3 { 2.4 } else { 3.0 + 0.12 * F64(pivot) }
+}
 
 const longest_sip_seconds = 4.0
 
@@ -27,17 +30,11 @@ pub fn of(flock: Flock, member: Member) -> Mood {
   bird = member.bird
   is_wet = bird.felt.water > 0
   is_covered = flock.is_covered(member.name)
-  seconds_bowed = if member.diary.is_bowed {
-    member.diary.seconds_since_nod(flock.now)
-  } else {
-    none
-  }
-
-  can_chill = warmth.deepest_chill(flock.air_around(member).thirst()) >= chill_to_tip
+  can_chill = warmth.deepest_chill(flock.air_around(member).thirst()) >= chill_to_tip(bird.pivot)
   full_bow = Pose { degrees: shape.furthest_forward, pivot: bird.pivot }
 
   if bird.hand != :away { return :in_hand }
-  if seconds_bowed is some(seconds) and seconds > longest_sip_seconds { return :face_down }
+  if member.diary.seconds_down(flock.now) > longest_sip_seconds { return :face_down }
   if bird.pivot >= too_high { return :too_steady }
   if bird.is_warmed { return :warmed }
   if is_wet and not can_chill { return :stifled(is_by_jar: is_covered) }

@@ -40,11 +40,13 @@ test "under the jar each nod takes longer, until they stop, and lifting it start
 }
 
 test "air that's called stifling stops a bird, and air that's a little drier doesn't" {
+  (pivot, limit) = each((-3, 81), (-2, 78), (-1, 77), (0, 76), (1, 75), (2, 74), (3, 73))
   var flock = going()
-  flock.humidity = each(73, 76)
+  flock.touch(:rosa, :slide_pivot(pivot))
+  flock.humidity = limit - each(0, 1)
   run(edit flock, 100)
   has_stopped = (flock.member(:rosa).diary.seconds_since_nod(flock.now) else 0.0) > 60.0
-  expect has_stopped == (flock.humidity == 76)
+  expect has_stopped == (flock.humidity == limit)
   expect (rosa(flock) == "Stifled by damp air") == has_stopped
 }
 
@@ -67,4 +69,13 @@ test "each end of the pivot's travel has its own way of stopping a bird" {
   flock.touch(:rosa, :slide_pivot(pivot))
   run(edit flock, 20)
   expect rosa(flock) == summary
+}
+
+test "a bird that's let go after a long drink isn't face down" {
+  var flock = full_table()
+  flock.touch(:rosa, :hold(80))
+  run(edit flock, 10)
+  flock.touch(:rosa, :let_go)
+  flock.tick()
+  expect rosa(flock) == "Finding a rhythm"
 }
