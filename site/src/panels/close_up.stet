@@ -26,7 +26,7 @@ view Workings(member: Member) {
   live is_uncovered = @bird.is_uncovered()
   live is_drinking = @cup.is_reached(@bird.pose(), @bird.stance)
 
-  <div class="workings {member.name.name}">
+  <div class="close-up {member.name.name}">
     <svg viewBox="-130 -165 410 290" role="img" aria-label="{member.name.label}, close up">
       <Flamingo bird={@bird}>
         <circle
@@ -37,7 +37,7 @@ view Workings(member: Member) {
           r="12"
         />
         <circle
-          class="ring"
+          class="ring beak-ring"
           class.lit={@is_drinking}
           cx={shape.beak_tip.ahead}
           cy={-shape.beak_tip.up}

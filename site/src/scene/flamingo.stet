@@ -78,7 +78,7 @@ view Belly(liquid: Liquid, tilt: F64) {
   live level = F64(liquid.surface()) / F64(shape.fine)
 
   // Turning this back by the tilt keeps the pool level, and the light in one place.
-  <g transform="{at_belly} rotate({(-tilt).to_fixed(2)})">
+  <g class="belly" transform="{at_belly} rotate({(-tilt).to_fixed(2)})">
     <circle class="hollow" r={belly_radius}/>
     <path class="liquid belly-pool" d={pool(F64(belly_radius) - 2.0, @level)}/>
     <circle class="glass" r={belly_radius}/>

@@ -1,0 +1,81 @@
+// These compare the drawing with the cards, and hold what's drawn to the brief's rules.
+import test_tabs { BrowserTab, css, open_tab, wait }
+import ../helpers { numbers_at, open_page, tilt, units, wetness }
+
+with test_tabs
+
+// How far above the middle of its bulb a pool's surface is drawn.
+fn surface(tab: BrowserTab, pool: Str) -> F64 { -numbers_at(tab, ".stage .rosa .{pool}", "d")[1] }
+
+test "through a whole cycle, a bird is drawn with the liquid that its card gives" {
+  tab = open_page()
+  var fullest_head = 0.0
+  for _ in 0..25 {
+    wait(300ms)
+    [belly, neck, head] = units(tab, "rosa") else panic("the card has no units")
+    expect belly + neck + head == 1000.0
+    expect (surface(tab, "belly-pool") - (belly - 880.0) / 40.0).abs() < 0.011
+    expect numbers_at(tab, ".stage .rosa .neck-column", "stroke-dasharray")[0] == neck
+    expect tab.count(css(".stage .rosa .head-pool")) == (if head > 0.0 { 1 } else { 0 })
+    if head > 0.0 {
+      expect (surface(tab, "head-pool") - (head * 0.145 - 15.0)).abs() < 0.011
+    }
+
+    fullest_head = max(fullest_head, head)
+
+    // The belly is turned back by the tilt, so its pool is level.
+    expect numbers_at(tab, ".stage .rosa .belly", "transform")[2] == -tilt(tab, "rosa")
+  }
+
+  expect fullest_head > 100.0
+}
+
+test "the neck falls only while its lower end is drawn out of the pool" {
+  tab = open_tab("/")
+  tab.click("¼×")
+  tab.set_frame_rate(50)
+  tab.click("Rosa")
+  tab.click("Dunk")
+  var falls = 0
+  for _ in 0..150 {
+    (belly, level) = (units(tab, "rosa")[0], surface(tab, "belly-pool"))
+    wait(20ms)
+    if units(tab, "rosa")[0] <= belly { continue }
+    falls += 1
+
+    // The end is drawn at (-8, 84), and the belly's middle at (0, 58).
+    expect numbers_at(tab, ".stage .rosa .tube", "d")[..2] == [-8.0, 84.0]
+    angle = tilt(tab, "rosa").to_radians()
+    expect 8.0 * angle.sin() - 26.0 * angle.cos() > level
+  }
+
+  expect falls > 20
+}
+
+test "on the screen, a beak gets wet just if its tip is inside the water" {
+  (bird_step, level, should_reach) = each(
+    ("Dunk", "100", true),
+    ("Dunk", "58", true),
+    ("Dunk", "50", false),
+    ("Stand back", "100", false),
+  )
+  tab = open_page()
+  tab.click("Minty")
+  tab.click("Put away")
+  tab.click("Sunny")
+  tab.type("Middle cup", level)
+  tab.click(bird_step)
+  tab.click("Dunk")
+  wait(800ms)
+  tip = tab.bounding_box(css(".close-up .beak-ring"))
+  water = tab.bounding_box(css(".close-up .water"))
+  (x, y) = (tip.x + tip.width / 2.0, tip.y + tip.height / 2.0)
+  expect (x > water.x and y > water.y) == should_reach
+  expect (wetness(tab, "sunny") != "0% wet") == should_reach
+}
+
+test "random play breaks nothing" {
+  set_time_limit(120s)
+  tab = open_page()
+  tab.run_random_steps(60)
+}
