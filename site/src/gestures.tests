@@ -43,6 +43,13 @@ test "a click on a head flicks it" {
   expect tilt(tab, "sunny") > 20.0
 }
 
+test "a right click on a head does nothing" {
+  tab = open_page()
+  tab.right_click(css(".stage .sunny .grip-head"))
+  wait(400ms)
+  expect tilt(tab, "sunny") < 5.0 and mood(tab, "sunny") == "Dry, and needs a dunk"
+}
+
 test "a belly is warmed for as long as it's held" {
   tab = open_page()
   grab(tab, 700.0, 375.0)

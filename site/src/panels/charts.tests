@@ -22,6 +22,8 @@ test "the charts end at the readings on the cards" {
   expect (newest_point(tab, "polyline.belly").1 / -10.0 - degrees(tab, "sunny")[0]).abs() < 0.4
   expect (newest_point(tab, "polyline.head").1 / -10.0 - degrees(tab, "sunny")[1]).abs() < 0.4
   expect tab.texts(css(".scale span")) == ["28 °C", "22 °C", "16 °C"]
+  tab.click("Minty")
+  expect (newest_point(tab, "polyline.belly").1 / -10.0 - degrees(tab, "minty")[0]).abs() < 0.4
 }
 
 test "a sip and a miss are marked where they happened, and scroll away" {

@@ -16,7 +16,7 @@ pub view BellJar(jar: Jar, member: Member) {
   mist = ((jar.humidity - 0.4) / 0.5).clamp(0.0, 1.0)
 
   <g transform="translate({x} {pivot_y})">
-    <g class="jar" on.click={play.toggle_jar(jar.over)}>
+    <g class="jar" role="presentation" on.click={play.toggle_jar(jar.over)}>
       <title>"Click to lift the jar"</title>
       <circle class="glass" cy="-211" r="13"/>
       <path class="glass" d={dome}/>

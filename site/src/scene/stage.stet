@@ -34,6 +34,7 @@ pub view Stage() {
       for number in 0..seats.cup_count {
         <g
           class="cup cup-{number}"
+          role="presentation"
           transform="translate({seats.cup_x(number)} {pivot_y})"
           on.click={play.pour(number, 100)}
         >

@@ -21,6 +21,10 @@ test "through a whole cycle, a bird is drawn with the liquid that its card gives
       expect (surface(tab, "head-pool") - (head * 0.145 - 15.0)).abs() < 0.011
     }
 
+    bar = [1, 2, 3].map(
+      part => numbers_at(tab, ".rosa .liquid-bar :nth-child({part})", "style").last() else 0.0
+    )
+    expect bar == [belly, neck, head]
     fullest_head = max(fullest_head, head)
 
     // The belly is turned back by the tilt, so its pool is level.
@@ -72,6 +76,35 @@ test "on the screen, a beak gets wet just if its tip is inside the water" {
   (x, y) = (tip.x + tip.width / 2.0, tip.y + tip.height / 2.0)
   expect (x > water.x and y > water.y) == should_reach
   expect (wetness(tab, "sunny") != "0% wet") == should_reach
+}
+
+test "birds face their cups, and hang lower when their pivots are higher" {
+  tab = open_page()
+  expect tab.attribute(css(".stage .bird.sunny"), "transform") == "translate(705 315) scale(1 1)"
+  expect tab.attribute(css(".stage .bird.minty"), "transform") == "translate(1005 315) scale(-1 1)"
+  expect numbers_at(tab, ".stage .minty .body", "transform")[1..] == [0.0, 4.0]
+}
+
+test "only wet felt is colored, and gives off vapor" {
+  tab = open_page()
+  expect numbers_at(tab, ".stage .sunny .wet", "opacity") == [0.0]
+  expect tab.count(css(".sunny .vapor")) == 0
+  tab.click("Dunk")
+  wait(1s)
+  expect numbers_at(tab, ".stage .sunny .wet", "opacity") == [1.0]
+  expect tab.count(css(".sunny .vapor")) == 1
+}
+
+test "each cup is drawn with its own water, and the close-up has the selected bird's" {
+  tab = open_page()
+  tab.click("Pause")
+  for (cup, percent) in [("Left cup", "25"), ("Middle cup", "50"), ("Right cup", "75")] {
+    tab.type(cup, percent)
+  }
+
+  tab.click("Skye")
+  cups = [".cup-0", ".cup-1", ".cup-2", ".close-up"]
+  expect cups.map(cup => numbers_at(tab, "{cup} .waterline", "d")[1]) == [48.0, 36.0, 24.0, 24.0]
 }
 
 test "random play breaks nothing" {
