@@ -26,12 +26,22 @@ html, body { background: var(--night) }
 .skye { --liquid: #54b9ff }
 .violet { --liquid: #bb8cff }
 
-main { max-width: 110rem; margin-inline: auto; padding-bottom: var(--margin); background: var(--night) }
-
+main {
+  max-width: 110rem;
+  margin-inline: auto;
+  padding-bottom: var(--margin);
+  background: var(--night);
+}
 
 button:where(:not(.plain, .primary)) { border-color: #4a3c75; background: #2e2352 }
 button:where(:not(.plain, .primary):enabled:hover) { background: #3d2f6b }
-button[aria-pressed="true"]:not(.plain) { border-color: var(--brass); background: color-mix(in srgb, var(--brass) 24%, var(--panel)); color: #fff0c2 }
+
+button[aria-pressed="true"]:not(.plain) {
+  border-color: var(--brass);
+  background: color-mix(in srgb, var(--brass) 24%, var(--panel));
+  color: #fff0c2;
+}
+
 dialog, .toast { border: 1px solid #4a3c75; background: #271d48 }
 .slider { display: flex; align-items: center; gap: 0.6rem }
 .slider input { flex: 1; min-width: 0 }
@@ -40,8 +50,20 @@ dialog, .toast { border: 1px solid #4a3c75; background: #271d48 }
 
 @media (prefers-reduced-motion: reduce) { :root { --motion: paused } }
 
-.studies { display: grid; grid-template-columns: minmax(0, 5fr) minmax(0, 7fr); gap: 0.5rem; margin: 0.5rem var(--margin) 0 }
-.panel { padding: 0.9rem; border: 1px solid var(--rule); border-radius: 0.7rem; background: var(--panel) }
+.studies {
+  display: grid;
+  grid-template-columns: minmax(0, 5fr) minmax(0, 7fr);
+  gap: 0.5rem;
+  margin: 0.5rem var(--margin) 0;
+}
+
+.panel {
+  padding: 0.9rem;
+  border: 1px solid var(--rule);
+  border-radius: 0.7rem;
+  background: var(--panel);
+}
+
 .panel > header { display: flex; flex-wrap: wrap; align-items: baseline; gap: 0 0.75rem }
 .panel h2 { margin: 0; font: 500 1.4rem var(--font-heading) }
 .panel > header p { margin: 0; color: var(--faint); font-size: 0.85rem }

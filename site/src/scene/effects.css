@@ -1,6 +1,12 @@
 .nail { fill: #ffe9dc; opacity: 0.8 }
 
-.vapor path { fill: none; stroke: #d9f5ff; stroke-width: 2.5; stroke-linecap: round; animation: rise 2.1s linear infinite var(--motion) }
+.vapor path {
+  fill: none;
+  stroke: #d9f5ff;
+  stroke-width: 2.5;
+  stroke-linecap: round;
+  animation: rise 2.1s linear infinite var(--motion);
+}
 
 @keyframes rise {
   from { opacity: 0 }

@@ -3,7 +3,14 @@ path { stroke-linejoin: round }
 .leg { fill: none; stroke: #e9949f; stroke-width: 4.5; stroke-linecap: round }
 .leg.far { stroke: #a85f7d }
 .knee, .foot { fill: #e9949f }
-.plumes { fill: var(--liquid); fill-opacity: 0.32; stroke: color-mix(in srgb, var(--liquid) 50%, #fff); stroke-width: 1.4 }
+
+.plumes {
+  fill: var(--liquid);
+  fill-opacity: 0.32;
+  stroke: color-mix(in srgb, var(--liquid) 50%, #fff);
+  stroke-width: 1.4;
+}
+
 .hollow { fill: color-mix(in srgb, var(--liquid) 14%, #241a45); opacity: 0.88 }
 .liquid { fill: var(--liquid) }
 .glass { fill: url(#glass); stroke: #fff; stroke-opacity: 0.85; stroke-width: 1.8 }

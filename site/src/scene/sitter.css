@@ -7,7 +7,14 @@
 .grip-pivot { cursor: ns-resize }
 .grip-legs { cursor: ew-resize }
 
-.coach path { fill: none; stroke: #fff6d6; stroke-width: 3.5; stroke-linecap: round; stroke-linejoin: round }
+.coach path {
+  fill: none;
+  stroke: #fff6d6;
+  stroke-width: 3.5;
+  stroke-linecap: round;
+  stroke-linejoin: round;
+}
+
 .coach text { fill: #fff6d6; font: italic 27px var(--font-heading); text-anchor: middle }
 .coach { animation: beckon 1.3s ease-in-out infinite alternate var(--motion) }
 
