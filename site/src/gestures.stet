@@ -34,6 +34,8 @@ fn spot_of(event: PointerEvent) -> Spot {
 }
 
 pub fn press(event: PointerEvent) {
+  // If this pointer's last release was never reported, its old grip ends here.
+  cancel(event)
   handle = @pressed_handle.take() else return
   if event.button != 0 or @grips.any((_, grip) => grip.handle == handle) { return }
   @grips[event.id] = Grip { handle, start: spot_of(event), start_value: value_of(handle) }

@@ -1,10 +1,12 @@
 // The whole table: the birds, the cups that they share, the fan and the jar.
 import ./bird { Air, Bird }
 import ./diary { Diary }
-import ./seats { Seat }
+import ./seats { Seat, cup_count }
 import ./shape { Degrees, Pivot }
 import ./ticks
 import ./water { Cup, Percent, Stance }
+
+const bird_count = 6
 
 pub const fan_reach = 330
 pub const fan_margin = 50
@@ -42,15 +44,15 @@ pub type Touch =
 
 // Other files can't write `members`, so a bird changes only in `Flock.touch` and `Flock.tick`.
 pub type Flock {
-  pub readonly members: [Member; 6],
+  pub readonly members: [Member; bird_count],
   pub readonly jar: Jar? = none,
   pub readonly now: Int = 0,
-  pub cups: [Cup; 3] = [Cup {}; 3],
+  pub cups: [Cup; cup_count] = [Cup {}; cup_count],
   pub fan: Fan = Fan {},
   pub humidity: Percent = 40,
 }
   // No two birds are in the same seat.
-  claim every i in 0..6 {
+  claim every i in 0..bird_count {
     every j in 0..i {
       @members[i].seat is none or @members[i].seat != @members[j].seat
     }
@@ -113,7 +115,7 @@ fn Fan.breeze_on(self, member: Member) -> F64 {
 
 pub fn Flock.touch(edit self, name: Name, touch: Touch) {
   // Nothing that the player does can move liquid or wet a beak by itself.
-  claim every i in 0..6 {
+  claim every i in 0..bird_count {
     @members[i].bird.liquid == old @members[i].bird.liquid
       and @members[i].bird.felt == old @members[i].bird.felt
   }
@@ -158,7 +160,7 @@ pub fn Flock.lift_jar(edit self) { @jar = none }
 
 pub fn Flock.tick(edit self) {
   // Each bird is held to the cup at its own seat.
-  claim every i in 0..6 {
+  claim every i in 0..bird_count {
     bird.keeps_rules(old @members[i].bird, @members[i].bird, (old self).cup_for(old @members[i]))
   }
 
@@ -168,8 +170,8 @@ pub fn Flock.tick(edit self) {
       bird.keeps_rules(old @members[i].bird, @members[i].bird, (old self).cup_for(old @members[i]))
     }
 
-    invariant every i in at..6 { identical(@members[i], old @members[i]) }
-    invariant every i in 0..3 { @cups[i].water <= old @cups[i].water }
+    invariant every i in at..bird_count { identical(@members[i], old @members[i]) }
+    invariant every i in 0..cup_count { @cups[i].water <= old @cups[i].water }
 
     @tick_member(name)
   }
