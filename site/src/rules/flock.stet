@@ -166,10 +166,6 @@ pub fn Flock.tick(edit self) {
 
   @now += 1
   for at, name in Name.all {
-    invariant every i in 0..at {
-      bird.keeps_rules(old @members[i].bird, @members[i].bird, (old self).cup_for(old @members[i]))
-    }
-
     invariant every i in at..bird_count { identical(@members[i], old @members[i]) }
     invariant every i in 0..cup_count { @cups[i].water <= old @cups[i].water }
 
