@@ -34,9 +34,8 @@ tried only in Chromium. It needs Node 22.15 or later to run or test.
    or the head otherwise, that it takes a tilt of at least 55° to uncover the end, and that a full bow
    always does.
 3. **A beak gets wet only if it reaches the water.** It's proved that no tick wets a bird unless its tip
-   is inside its cup and under the surface, and that the cup loses what the felt soaks up. A bird that
-   stands back, tilts less than 60° or has under half a cup never reaches, and a full bow from close by
-   always reaches a full cup.
+   is inside its cup and under the surface. A bird that stands back, tilts less than 60° or has under
+   half a cup never reaches, and a full bow from close by always reaches a full cup.
 
 It's also proved that nothing you do to a bird moves its liquid or wets it directly, that touching a bird
 under the jar changes nothing, and that no two birds share a seat.
@@ -44,8 +43,8 @@ under the jar changes nothing, and that no two birds share a seat.
 Those proofs are about the model in site/src/rules, which finds the beak and the neck's end in whole
 degrees. These are only tested:
 
-- That the model's geometry agrees with real trigonometry and with the drawing, and that each seat goes
-  with the right cup.
+- That the model's geometry agrees with real trigonometry and with the drawing, and that each bird drinks
+  from its own cup and lowers it.
 - The swing, the temperatures, the fan and the jar's air, and so whether a bird finds a rhythm.
 - The cards, the charts, the field notes, the gestures and the phone's layout.
 
@@ -73,6 +72,7 @@ The chimes are only tested to switch on without breaking the page. Nothing check
 The page uses Stet's look, icons, dialog, toasts and shortcuts. It leaves out these parts:
 
 - extra/gestures and extra/zoomable move a whole picture, and here each finger holds its own bird.
+- extra/sortable reorders rows of HTML, and the birds are moved between seats inside the SVG.
 - widgets/tabs switches between panels, and a phone's cup buttons only pan one picture.
 - widgets/tooltips would put a box beside parts that are always moving, so those have SVG titles.
 - extra/data_table is for rows, and each bird's readings are on a card that stands below its seat.
