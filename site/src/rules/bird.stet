@@ -34,7 +34,11 @@ pub type Bird {
 
 pub fn Bird.new() -> Bird { Bird {} }
 
-pub fn Bird.pose(self) -> Pose { Pose { degrees: @swing.degrees(), pivot: @pivot } }
+pub fn Bird.pose(self) -> Pose {
+  claim result.degrees == @swing.degrees() and result.pivot == @pivot
+
+  Pose { degrees: @swing.degrees(), pivot: @pivot }
+}
 
 pub fn Bird.is_uncovered(self) -> Bool { @liquid.is_uncovered(@pose()) }
 
@@ -65,8 +69,8 @@ pub fn Bird.evaporation(self, air: Air) -> F64 {
 pub spec fn keeps_rules(before: Bird, after: Bird, cup: Cup) -> Bool {
   has_drained = after.liquid.neck < before.liquid.neck or after.liquid.head < before.liquid.head
   is_wetter = after.felt.water > before.felt.water
-  (not has_drained or before.liquid.is_uncovered(after.pose()))
-    and (not is_wetter or cup.is_reached(after.pose(), after.stance))
+  (not has_drained or liquid.is_end_out_of_pool(before.liquid, after.pose()))
+    and (not is_wetter or water.is_tip_in_water(cup, after.pose(), after.stance))
 }
 
 pub fn Bird.tick(edit self, edit cup: Cup, air: Air) {

@@ -1,5 +1,5 @@
 // The colored liquid that's sealed in a bird.
-import ./shape { Pose }
+import ./shape { Point, Pose }
 
 pub const total_units = 1000
 pub const neck_capacity = 200
@@ -10,7 +10,7 @@ pub const units_per_degree = 70.0
 
 // Other files can't write these fields, so `Liquid.flow` is the only way that liquid moves.
 pub type Liquid { pub readonly belly: Int, pub readonly neck: Int, pub readonly head: Int }
-  claim @belly + @neck + @head == total_units
+  claim @belly + @neck + @head == 1000 and @belly >= 0
   claim 0 <= @neck <= neck_capacity and 0 <= @head <= head_capacity
   // Liquid can only get to the head by filling the neck.
   claim @head == 0 or @neck == neck_capacity
@@ -21,18 +21,37 @@ pub fn Liquid.new() -> Liquid {
   Liquid { belly: total_units, neck: 0, head: 0 }
 }
 
-pub fn Liquid.raised(self) -> Int { @neck + @head }
+pub fn Liquid.raised(self) -> Int {
+  claim result + @belly == 1000
+
+  @neck + @head
+}
 
 // How far the pool's surface is above the middle of the belly, in thousandths. The belly is a ball,
 // so tilting doesn't change this.
-pub fn Liquid.surface(self) -> Int { (@belly - 880) * 25 }
+pub fn Liquid.surface(self) -> Int {
+  claim result == 3000 - 25 * (@neck + @head)
+
+  (@belly - 880) * 25
+}
 
 // How far the neck's lower end is above the pool, in thousandths. It's negative while it's under.
 pub fn Liquid.clearance(self, pose: Pose) -> Int {
   pose.locate(shape.neck_end).up - pose.locate(shape.belly_center).up - @surface()
 }
 
+// What the brief means by uncovering the neck's lower end. The claims hold the code to this, so it
+// has numbers of its own. A full pool comes 3000 thousandths above the middle of the belly, and
+// each unit that leaves it takes off 25.
+pub spec fn is_end_out_of_pool(liquid: Liquid, pose: Pose) -> Bool {
+  end = pose.locate(Point { ahead: -8, up: -84 })
+  middle = pose.locate(Point { ahead: 0, up: -58 })
+  end.up > middle.up + 3000 - 25 * (liquid.neck + liquid.head)
+}
+
 pub fn Liquid.is_uncovered(self, pose: Pose) -> Bool {
+  claim result == is_end_out_of_pool(self, pose)
+
   // It takes a deep bow to uncover the neck, however little is left in the belly.
   claim if pose.degrees < 55 { not result }
 

@@ -40,8 +40,25 @@ fn cosine(degrees: Degrees) -> Int { sines[90 - degrees.abs() - furthest_back] }
 
 pub data Pose { degrees: Degrees, pivot: Pivot }
 
+// Real trigonometry, in millionths, for each tilt from the furthest back. Only claims read these,
+// and they share nothing with `sines`, so that a slip there can't be in both.
+const true_sines: List<Int> = List.filled_by(116, i => millionths(F64(i - 35).to_radians().sin()))
+const true_cosines: List<Int> = List.filled_by(116, i => millionths(F64(i - 35).to_radians().cos()))
+
+fn millionths(x: F64) -> Int { (x * 1e6).round().to_int_clamped() }
+
+// Whether `place` is within a tenth of a length of where a part really turns to about the pivot.
+spec fn is_true_place(place: Point, part: Point, pose: Pose) -> Bool {
+  (sin, cos) = (true_sines[pose.degrees + 35], true_cosines[pose.degrees + 35])
+  above_pivot = part.up - 2 * pose.pivot
+  (1000 * place.ahead - (part.ahead * cos + above_pivot * sin)).abs() <= 100_000
+    and (1000 * place.up - (above_pivot * cos - part.ahead * sin)).abs() <= 100_000
+}
+
 // Returns where a part of the bird is, in thousandths, measured from the top of its legs.
 pub fn Pose.locate(self, part: Point) -> Point {
+  claim if [beak_tip, neck_end, belly_center].has(part) { is_true_place(result, part, self) }
+
   up = part.up - @pivot * notch_length
   Point {
     ahead: part.ahead * cosine(@degrees) + up * sine(@degrees),

@@ -15,6 +15,9 @@ pub data Swing { tilt: F64 = 3.0, speed: F64 = 0.0 }
 
 // The rules round toward upright, so a bird is drawn at least as far over as they take it to be.
 pub fn Swing.degrees(self) -> Degrees {
+  claim if result > 0 { F64(result) <= @tilt }
+  claim if -35.0 <= @tilt <= 80.0 { F64(result) == @tilt.trunc() }
+
   @tilt.trunc().to_int_clamped(shape.furthest_back, shape.furthest_forward)
 }
 

@@ -1,5 +1,5 @@
 // The water in the cups, and the felt on a bird's head, which soaks it up through the beak.
-import ./shape { Pose, fine }
+import ./shape { Point, Pose, fine }
 
 pub const cup_capacity = 48_000
 pub const felt_capacity = 1000
@@ -22,6 +22,8 @@ pub fn Cup.percent(self) -> Percent { (@water * 100 + cup_capacity / 2) / cup_ca
 
 // The height of the water, in thousandths.
 pub fn Cup.surface(self) -> Int {
+  claim result == @water - 60_000
+
   bowl_floor * fine + @water * full_depth * fine / cup_capacity
 }
 
@@ -31,8 +33,18 @@ pub table Stance | distance: Int {
   back           | 200
 }
 
+// What the brief means by reaching the water. The claims hold the code to this, so it has numbers
+// of its own, in thousandths. Each unit of water is a thousandth deep.
+pub spec fn is_tip_in_water(cup: Cup, pose: Pose, stance: Stance) -> Bool {
+  tip = pose.locate(Point { ahead: 52, up: 100 })
+  middle = if stance == :close { 150_000 } else { 200_000 }
+  middle - 68_000 < tip.ahead < middle + 68_000 and -60_000 < tip.up < cup.water - 60_000
+}
+
 // Whether the tip of the beak is both inside the bowl and under the surface.
 pub fn Cup.is_reached(self, pose: Pose, stance: Stance) -> Bool {
+  claim result == is_tip_in_water(self, pose, stance)
+
   // Nothing is drunk from across the table, without a deep bow, or from a cup that's run low.
   claim if stance == :back or pose.degrees < 60 or @water < cup_capacity / 2 { not result }
 
