@@ -65,18 +65,32 @@ pub fn Bird.evaporation(self, air: Air) -> F64 {
   air.thirst() * dampness * (1.0 + @swing.speed.abs() / 400.0)
 }
 
+pub spec fn is_drinking(bird: Bird, cup: Cup) -> Bool {
+  water.is_tip_in_water(cup, bird.pose(), bird.stance)
+}
+
 // The brief's rules, for one tick of one bird. `cup` is its cup as that tick found it.
 pub spec fn keeps_rules(before: Bird, after: Bird, cup: Cup) -> Bool {
   has_drained = after.liquid.neck < before.liquid.neck or after.liquid.head < before.liquid.head
   is_wetter = after.felt.water > before.felt.water
   (not has_drained or liquid.is_end_out_of_pool(before.liquid, after.pose()))
-    and (not is_wetter or water.is_tip_in_water(cup, after.pose(), after.stance))
+    and (not is_wetter or is_drinking(after, cup))
 }
 
 pub fn Bird.tick(edit self, edit cup: Cup, air: Air) {
   claim keeps_rules(old self, self, old cup)
+  claim @pivot == old @pivot and @stance == old @stance
   claim cup.water <= old cup.water
   claim @felt.water - old @felt.water <= old cup.water - cup.water
+
+  // A cup loses water only to a beak that's in it, and such a beak drinks unless it's soaked.
+  claim if cup.water < old cup.water { is_drinking(self, old cup) }
+  claim if is_drinking(self, old cup) and old @felt.water < water.felt_capacity {
+    cup.water < old cup.water and @felt.water > 0
+  }
+
+  // Nothing climbs a neck that's out of the pool.
+  claim if liquid.is_end_out_of_pool(old @liquid, @pose()) { @liquid.belly >= old @liquid.belly }
 
   @move()
   evaporation = @evaporation(air)

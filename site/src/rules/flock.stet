@@ -94,6 +94,8 @@ pub fn Flock.is_covered(self, name: Name) -> Bool { @jar?.over == name }
 
 // A bird in the box has nothing to drink from, which comes to the same as an empty cup.
 pub fn Flock.cup_for(self, member: Member) -> Cup {
+  claim result.water == if member.seat is some(seat) { @cups[seat / 2].water } else { 0 }
+
   seat = member.seat else return Cup { water: 0 }
   @cups[seats.cup_of(seat)]
 }
@@ -158,10 +160,35 @@ fn Flock.place(edit self, name: Name, seat: Seat, stance: Stance) {
 
 pub fn Flock.lift_jar(edit self) { @jar = none }
 
+// How much wetter a bird has got, if it's seated at this cup.
+spec fn gain_at(cup: Int, before: Member, after: Member) -> Int {
+  if before.seat is some(seat) and seat / 2 == cup {
+    max(after.bird.felt.water - before.bird.felt.water, 0)
+  } else {
+    0
+  }
+}
+
+spec fn is_drinking_from(number: Int, cup: Cup, member: Member) -> Bool {
+  member.seat is some(seat) and seat / 2 == number and bird.is_drinking(member.bird, cup)
+}
+
 pub fn Flock.tick(edit self) {
   // Each bird is held to the cup at its own seat.
   claim every i in 0..bird_count {
     bird.keeps_rules(old @members[i].bird, @members[i].bird, (old self).cup_for(old @members[i]))
+  }
+
+  // All that the birds drink comes out of their own cups.
+  claim every cup in 0..cup_count {
+    old @cups[cup].water - @cups[cup].water
+      >= range_list(0, bird_count).sum(i => gain_at(cup, old @members[i], @members[i]))
+  }
+
+  // A cup loses water only if the beak of one of its own birds is in it.
+  claim every cup in 0..cup_count {
+    @cups[cup] == old @cups[cup]
+      or any member in @members { is_drinking_from(cup, old @cups[cup], member) }
   }
 
   @now += 1

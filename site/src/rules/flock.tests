@@ -13,6 +13,35 @@ test "two birds drink from the cup between them, and from no other" {
     == [false, false, true, true, false, false]
 }
 
+test "each bird, in each seat, lowers that seat's cup by what it drinks" {
+  (name, seat) = (each(Name.all), each(0..6))
+  var flock = full_table()
+  flock.humidity = 100  // Nothing evaporates, so the felt keeps all that it takes.
+  flock.touch(name, :place(seat, :close))
+  flock.touch(name, :dunk)
+  run(edit flock, 2)
+  expect flock.members.map(it => it.bird.felt.water)
+    == Name.all.map(it => if it == name { 1000 } else { 0 })
+  for number, cup in flock.cups {
+    expect cup.water == if number == seat / 2 { 47_000 } else { 48_000 }
+  }
+}
+
+test "two birds that drink at once both lower their cup, until neither reaches it" {
+  var flock = full_table()
+  flock.humidity = 100
+  flock.cups = [Cup { water: 27_000 }; 3]
+  for name in Name.all { flock.touch(name, :hold(80)) }
+  run(edit flock, 3)
+  for number, cup in flock.cups {
+    (left, right) = (flock.members[2 * number].bird, flock.members[2 * number + 1].bird)
+    expect left.felt.water + right.felt.water + cup.water == 27_000
+
+    // The tips are 33.82 below the pivots, which is the surface of 26,180 units.
+    expect cup.water == 26_172 and (left.felt.water - right.felt.water).abs() <= 12
+  }
+}
+
 test "a bird that's put in a taken seat trades places, unless the jar is in the way" {
   var flock = full_table()
   flock.touch(:rosa, :place(3, :back))

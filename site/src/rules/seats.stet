@@ -15,7 +15,11 @@ pub table cup_name(number: CupNumber) -> Str {
   else => "Right cup"
 }
 
-pub fn cup_of(seat: Seat) -> CupNumber { seat / 2 }
+pub fn cup_of(seat: Seat) -> CupNumber {
+  claim seat == 2 * result or seat == 2 * result + 1
+
+  seat / 2
+}
 
 // This is 1 for a bird that faces right, and -1 for one that faces left.
 pub fn facing(seat: Seat) -> Int {
@@ -25,6 +29,9 @@ pub fn facing(seat: Seat) -> Int {
 pub fn cup_x(cup: CupNumber) -> Int { cup * room_per_cup + room_per_cup / 2 }
 
 pub fn feet_x(seat: Seat, stance: Stance) -> Int {
+  // A bird's own cup is in front of it, as far off as the rule about reaching takes it to be.
+  claim result + facing(seat) * stance.distance == cup_x(seat / 2)
+
   cup_x(cup_of(seat)) - facing(seat) * stance.distance
 }
 
