@@ -57,6 +57,29 @@ pub type Flock {
       @members[i].seat is none or @members[i].seat != @members[j].seat
     }
   }
+  // The birds are in the order of their names, by which they're looked up.
+  claim every i in 0..bird_count { Int(@members[i].name) == i }
+  // The jar stands on the table.
+  claim if @jar is some(jar) { @members[Int(jar.over)].seat is not none }
+  // There's no hand or finger on a bird that's in the box or under the jar.
+  claim every member in @members {
+    if member.seat is none or @jar?.over == member.name {
+      member.bird.hand == :away and not member.bird.is_warmed
+    }
+  }
+  // Only time moves liquid or wets a beak. Nothing that the player does can do that by itself.
+  claim every pub method except [tick] {
+    every i in 0..bird_count {
+      @members[i].bird.liquid == old @members[i].bird.liquid
+        and @members[i].bird.felt == old @members[i].bird.felt
+    }
+  }
+  // Only time changes a bird that's under the jar, whichever bird is touched.
+  claim every pub method except [tick] {
+    if old @jar is some(jar) {
+      identical(@members[Int(jar.over)], old @members[Int(jar.over)])
+    }
+  }
 
 // Returns an empty table, with every bird dry and in the box.
 pub fn Flock.new() -> Flock {
@@ -116,14 +139,34 @@ fn Fan.breeze_on(self, member: Member) -> F64 {
 }
 
 pub fn Flock.touch(edit self, name: Name, touch: Touch) {
-  // Nothing that the player does can move liquid or wet a beak by itself.
+  // The jar keeps hands off.
+  claim if old @jar?.over == name { identical(self, old self) }
+
+  // The jar and its air stay as they are, unless it's put over another bird.
+  claim touch == :cover or identical(@jar, old @jar)
+
+  // No other bird changes, except that the one whose seat is taken gets this one's.
   claim every i in 0..bird_count {
-    @members[i].bird.liquid == old @members[i].bird.liquid
-      and @members[i].bird.felt == old @members[i].bird.felt
+    i == Int(name)
+      or identical(@members[i], old @members[i])
+      or (touch is :place(seat, _)
+        and old @members[i].seat == seat
+        and identical(@members[i], Member {
+          ..old @members[i],
+          seat: old @members[Int(name)].seat,
+        }))
   }
 
-  // The jar keeps hands off.
-  claim if (old self).is_covered(name) { identical(self, old self) }
+  // A bird that's out on the table can always be put away, covered or moved.
+  claim if old @members[Int(name)].seat is not none and old @jar?.over != name {
+    match touch {
+      :put_away => @members[Int(name)].seat is none
+      :cover => @jar?.over == name
+      :place(seat, stance) => (old @jar is some(jar) and old @members[Int(jar.over)].seat == seat)
+        or (@members[Int(name)].seat == seat and @members[Int(name)].bird.stance == stance)
+      else => true
+    }
+  }
 
   is_boxed = @member(name).seat is none
   if @is_covered(name) or (is_boxed and touch is not :place(_, _)) { return }
@@ -160,6 +203,12 @@ fn Flock.place(edit self, name: Name, seat: Seat, stance: Stance) {
 
 pub fn Flock.lift_jar(edit self) { @jar = none }
 
+spec fn is_in_same_place(before: Member, after: Member) -> Bool {
+  after.seat == before.seat
+    and after.bird.stance == before.bird.stance
+    and after.bird.pivot == before.bird.pivot
+}
+
 // How much wetter a bird has got, if it's seated at this cup.
 spec fn gain_at(cup: Int, before: Member, after: Member) -> Int {
   if before.seat is some(seat) and seat / 2 == cup {
@@ -178,6 +227,10 @@ pub fn Flock.tick(edit self) {
   claim every i in 0..bird_count {
     bird.keeps_rules(old @members[i].bird, @members[i].bird, (old self).cup_for(old @members[i]))
   }
+
+  // Time moves no bird from its place, and doesn't lift the jar.
+  claim every i in 0..bird_count { is_in_same_place(old @members[i], @members[i]) }
+  claim @jar?.over == old @jar?.over
 
   // All that the birds drink comes out of their own cups.
   claim every cup in 0..cup_count {

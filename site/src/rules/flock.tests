@@ -61,6 +61,33 @@ test "a bird in the box can only be set out, and only in a free seat" {
   expect flock.sitter(0)?.name == Name.rosa
 }
 
+test "a bird that's put away or covered is let go, and is still free when it's back" {
+  var flock = full_table()
+  flock.touch(:rosa, :warm(true))
+  flock.touch(:rosa, each(Touch.hold(80), Touch.dunk))
+  flock.touch(:rosa, each(Touch.put_away, Touch.cover))
+  run(edit flock, 1)
+  flock.lift_jar()
+  flock.touch(:rosa, :place(0, :close))
+  run(edit flock, 1)
+  rosa = flock.member(:rosa).bird
+  expect rosa.swing.tilt < 5.0 and rosa.warmth.belly == 22.0 and rosa.felt.water == 0
+}
+
+test "a bird in the box goes on drying, in the room's still air" {
+  var flock = full_table()
+  flock.touch(:rosa, :dunk)
+  run(edit flock, 1)
+  flock.touch(:rosa, :put_away)
+  flock.fan = Fan { x: 135, is_on: true }
+  before = copy flock
+  run(edit flock, 10)
+
+  // Air that's 60% dry takes 18 units a second, and a little more while the bird swings.
+  expect 180 <= before.member(:rosa).bird.felt.water - flock.member(:rosa).bird.felt.water <= 210
+  expect flock.cups == before.cups
+}
+
 test "the fan blows hardest right below it, and not into the jar" {
   var flock = full_table()
   flock.fan = Fan { x: 705, is_on: true }
