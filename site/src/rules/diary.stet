@@ -11,14 +11,20 @@ const memory = 120 * ticks.per_second
 // `is_sip` says whether the beak reached the water.
 pub data Nod { tick: Int, is_by_hand: Bool, was_dry: Bool = false, is_sip: Bool = false }
 
-pub data Diary {
-  nods: List<Nod> = [],
-  is_bowed: Bool = false,
-  last_splash: Int? = none,
+pub type Diary {
+  pub readonly nods: List<Nod> = [],
+  pub readonly is_bowed: Bool = false,
+  pub readonly last_splash: Int? = none,
   last_handled: Int = 0,
 }
+  // A bow that's under way has a nod, for a sip to be noted on.
+  claim if @is_bowed { not @nods.is_empty() }
+
+pub fn Diary.new() -> Diary { Diary {} }
 
 pub fn Diary.note(edit self, now: Int, bird: Bird, is_in_water: Bool) {
+  claim if is_in_water { @nods.last()?.is_sip == true } else { @last_splash == old @last_splash }
+
   if bird.hand != :away { @last_handled = now }
   degrees = bird.swing.degrees()
   if degrees < bow_ends { @is_bowed = false }

@@ -28,7 +28,7 @@ pub data Fan { x: FanSpot = seats.cup_x(1), is_on: Bool = false }
 pub data Jar { over: Name, humidity: F64 }
 
 // A bird that has no seat is in the box, where it goes on drying out.
-pub data Member { key name: Name, seat: Seat? = none, bird: Bird = Bird(), diary: Diary = Diary {} }
+pub data Member { key name: Name, seat: Seat? = none, bird: Bird = Bird(), diary: Diary = Diary() }
 
 // All that the player can do to one bird.
 pub type Touch =
@@ -232,6 +232,19 @@ pub fn Flock.tick(edit self) {
   claim every i in 0..bird_count { is_in_same_place(old @members[i], @members[i]) }
   claim @jar?.over == old @jar?.over
 
+  // A nod that wets a beak is never noted as a miss, and there's no splash without water.
+  claim every i, member in @members {
+    if member.bird.felt.water > old @members[i].bird.felt.water {
+      member.diary.nods.last()?.is_sip == true
+    }
+  }
+
+  claim every i, member in @members {
+    if member.diary.last_splash != old @members[i].diary.last_splash {
+      bird.is_drinking(member.bird, (old self).cup_for(member))
+    }
+  }
+
   // All that the birds drink comes out of their own cups.
   claim every cup in 0..cup_count {
     old @cups[cup].water - @cups[cup].water
@@ -255,10 +268,14 @@ pub fn Flock.tick(edit self) {
 
 fn Flock.tick_member(edit self, name: Name) {
   air = @air_around(@member(name))
-  var cup = @cup_for(@member(name))
+  cup_before = @cup_for(@member(name))
+  var cup = cup_before
   edit member = @members[Int(name)]
   member.bird.tick(edit cup, air)
-  member.diary.note(@now, member.bird, cup.is_reached(member.bird.pose(), member.bird.stance))
+
+  // The bird's own gulp may have left the water below its beak, and that still counts as a sip.
+  is_in_water = cup_before.is_reached(member.bird.pose(), member.bird.stance)
+  member.diary.note(@now, member.bird, is_in_water)
   if member.seat is some(seat) { @cups[seats.cup_of(seat)] = cup }
   if edit @jar is some(jar) and jar.over == name {
     jar.humidity += member.bird.evaporation(air) * ticks.length / jar_capacity

@@ -42,6 +42,19 @@ test "two birds that drink at once both lower their cup, until neither reaches i
   }
 }
 
+test "a beak that takes the last water in its reach has sipped, and the next nod misses" {
+  var flock = full_table()
+  flock.humidity = 100
+  flock.cups[0] = Cup { water: 26_185 }  // One gulp leaves the surface below the tip.
+  for _ in 0..2 {
+    flock.touch(:rosa, :dunk)
+    run(edit flock, 3)
+  }
+
+  rosa = flock.member(:rosa)
+  expect rosa.bird.felt.water == 12 and rosa.diary.nods.map(nod => nod.is_sip) == [true, false]
+}
+
 test "a bird that's put in a taken seat trades places, unless the jar is in the way" {
   var flock = full_table()
   flock.touch(:rosa, :place(3, :back))
