@@ -1,4 +1,5 @@
 import widgets/toasts
+import ./chimes { BrowserSpeaker, Speaker }
 import ./clock
 import ./keys
 import ./panels/cards { Cards }
@@ -9,6 +10,8 @@ import ./panels/masthead { Masthead }
 import ./panels/room { Room }
 import ./panels/tools { Tools }
 import ./scene/stage { Stage }
+
+with Speaker = BrowserSpeaker {}
 
 view Page() {
   <main class="dark" class.paused={clock.is_paused} on.keydown={keys.press(event)}>

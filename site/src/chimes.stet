@@ -2,7 +2,7 @@
 import browser
 import ./rules/flock { Name }
 
-table pitch(name: Name) -> F64 {
+table pitch_of(name: Name) -> F64 {
   :rosa   => 392.0
   :mango  => 440.0
   :sunny  => 523.25
@@ -11,26 +11,39 @@ table pitch(name: Name) -> F64 {
   :violet => 783.99
 }
 
-pub var is_on = false
+// Tests can't hear the browser, so they put a speaker of their own here.
+pub port Speaker {
+  strike(pitch: F64)
+}
 
-// A browser allows sound only after a click or a key press, so this is made when it's turned on.
-var audio: AudioContext? = none
+pub var is_on = false
 
 pub fn toggle() {
   @is_on = not @is_on
-  if @audio is none and window.supports("AudioContext") { @audio = AudioContext() }
 
   // This answers at once, since the next sip may be a long way off.
   ring(:sunny)
 }
 
-// Struck glass has a strong note, and overtones that are out of tune with it and die sooner.
 pub fn ring(name: Name) {
-  if not @is_on { return }
-  context = @audio else return
-  play_tone(context, pitch(name), 0.13, 2.6)
-  play_tone(context, pitch(name) * 2.32, 0.035, 1.0)
-  play_tone(context, pitch(name) * 4.25, 0.012, 0.35)
+  if @is_on { Speaker.strike(pitch_of(name)) }
+}
+
+// A browser allows sound only after a click or a key press. So this is made for the first note,
+// which is the one that answers the switch.
+var audio: AudioContext? = none
+
+pub data BrowserSpeaker {}
+
+pub BrowserSpeaker is Speaker {
+  // Struck glass has a strong note, and overtones that are out of tune with it and die sooner.
+  fn strike(self, pitch: F64) {
+    if chimes.audio is none and window.supports("AudioContext") { chimes.audio = AudioContext() }
+    context = chimes.audio else return
+    play_tone(context, pitch, 0.13, 2.6)
+    play_tone(context, pitch * 2.32, 0.035, 1.0)
+    play_tone(context, pitch * 4.25, 0.012, 0.35)
+  }
 }
 
 fn play_tone(context: AudioContext, frequency: F64, loudness: F64, seconds: F64) {

@@ -1,0 +1,64 @@
+import test_tabs { BrowserTab, css, wait }
+import ./helpers { open_page }
+
+type SilentSpeaker {}
+
+SilentSpeaker is Speaker {
+  fn strike(self, _pitch: F64) {}
+}
+
+with test_tabs, Speaker = SilentSpeaker {}
+
+fn heard() -> List<F64> { Speaker.strike.calls.map(call => call.args.pitch) }
+
+// A table with only Sunny on it, who's dry.
+fn open_quiet_page() -> BrowserTab {
+  tab = open_page()
+  for bird in ["Rosa", "Mango", "Minty", "Skye"] {
+    tab.click(bird)
+    tab.click("Put away")
+  }
+
+  tab
+}
+
+test "nothing rings until the chimes are switched on, or after they're switched off" {
+  tab = open_page()
+  wait(8s)
+  expect heard().is_empty()
+  tab.click("Chimes")
+  expect heard() == [523.25]
+  tab.click("Chimes")
+  wait(8s)
+  expect heard() == [523.25]
+}
+
+test "a sip rings once however long it lasts, and a miss doesn't ring" {
+  tab = open_quiet_page()
+  tab.click("Chimes")
+  tab.click("Stand back")
+  tab.click("Dunk")
+  wait(3s)
+  expect heard().size == 1
+  tab.click("Stand back")
+  tab.click("Dunk")
+  wait(3s)
+  expect heard().size == 2
+}
+
+test "each bird rings its own note, once for each sip on its chart" {
+  tab = open_page()
+  tab.click("Chimes")
+  tab.click("Dunk")
+  tab.click("Set out Violet in seat 6")
+  tab.click("Dunk")
+  wait(40s)            // This is as long as the charts remember.
+  rung = heard()[1..]  // The first note answered the switch.
+  for (bird, note) in [
+    ("rosa", 392.0), ("mango", 440.0), ("sunny", 523.25), ("minty", 587.33), ("skye", 659.25),
+    ("violet", 783.99),
+  ] {
+    sips = tab.count(css(".lane.{bird} .mark.sip"))
+    expect sips >= 4 and rung.count(it => it == note) == sips
+  }
+}
