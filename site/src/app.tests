@@ -127,6 +127,30 @@ test "the same seconds on the table take a quarter as long at 4×, and four time
   expect 130.0 < units(tab, "sunny")[1] < 160.0
 }
 
+test "a tab that was hidden picks up where it left off" {
+  tab = open_page()
+  tab.click("Dunk")
+  wait(1s)
+  neck = units(tab, "sunny")[1]
+  tab.hide()
+  wait(1m)
+  tab.show()
+  wait(200ms)
+
+  // The minute counts as a tenth of a second, and at most 170 units climb in a second.
+  expect 0.0 < units(tab, "sunny")[1] - neck <= 51.0 and mood(tab, "sunny") == "Finding a rhythm"
+}
+
+test "a bird that's put away while it's warmed and dunked comes back with no finger on it" {
+  tab = open_page()
+  tab.click("Warm")
+  tab.click("Dunk")
+  expect tab.count(css(".stage .finger")) == 2
+  tab.click("Put away")
+  tab.click("Set out Sunny in seat 3")
+  expect tab.count(css(".stage .finger")) == 0 and mood(tab, "sunny") == "Dry, and needs a dunk"
+}
+
 test "damp air stifles every wet bird" {
   tab = open_page()
   tab.type("Humidity", "90")

@@ -93,6 +93,55 @@ test "two fingers work two birds at once, and an interrupted touch lets go of bo
   expect tilt(tab, "violet") < 10.0
 }
 
+test "every grip ends when the window loses the focus, and the late release does nothing" {
+  tab = open_page()
+  table = role(:img, "The table")
+  tab.click("Set out Violet in seat 6")
+  tab.finger_down(table, 700.0, 375.0, finger: 1)
+  grab(tab, 1565.0, 195.0)
+  wait(500ms)
+  expect mood(tab, "sunny") == "Warmed by a finger" and mood(tab, "violet") == "In your hand"
+  expect tab.count(css(".gripping")) == 1
+
+  // Going to another tab blurs the window, and sends nothing for the pointers.
+  tab.hide()
+  tab.show()
+  expect tab.count(css(".gripping")) == 0 and tab.count(css(".stage .finger")) == 0
+  expect mood(tab, "sunny") == "Dry, and needs a dunk" and mood(tab, "violet") == mood(tab, "sunny")
+  tab.pointer_up()
+  wait(400ms)
+  expect tilt(tab, "violet") < 10.0
+
+  // The page goes on listening after the first time.
+  grab(tab, 700.0, 375.0)
+  expect mood(tab, "sunny") == "Warmed by a finger"
+  tab.hide()
+  tab.show()
+  expect mood(tab, "sunny") == "Dry, and needs a dunk"
+}
+
+test "a second finger on a belly that's held doesn't take the first one's warmth with it" {
+  tab = open_page()
+  table = role(:img, "The table")
+  tab.finger_down(table, 700.0, 375.0, finger: 1)
+  tab.finger_down(table, 690.0, 385.0, finger: 2)
+  tab.finger_up(finger: 2)
+  expect mood(tab, "sunny") == "Warmed by a finger"
+  tab.finger_up(finger: 1)
+  expect mood(tab, "sunny") == "Dry, and needs a dunk"
+}
+
+test "a head that's covered in the middle of a drag can't be pushed into the cup" {
+  tab = open_page()
+  grab(tab, 705.0, 195.0)
+  point(tab, 765.0, 200.0)
+  tab.press("j")
+  point(tab, 850.0, 330.0)
+  wait(2s)
+  expect mood(tab, "sunny") == "Under the jar" and wetness(tab, "sunny") == "0% wet"
+  expect tilt(tab, "sunny") < 10.0
+}
+
 test "a bird that's put away in the middle of a drag stays away" {
   tab = open_page()
   grab(tab, 715.0, 480.0)

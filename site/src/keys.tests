@@ -22,6 +22,14 @@ test "each key does what the help says" {
   expect tab.is_visible("Play")
 }
 
+test "a key that's held down acts once" {
+  tab = open_page()
+  tab.key_down("j")
+  tab.key_repeat("j")
+  tab.key_up("j")
+  expect mood(tab, "sunny") == "Under the jar"
+}
+
 test "the selection goes round the ends, past the free seat" {
   tab = open_page()
   for _ in 0..3 { tab.press("[") }
