@@ -88,17 +88,36 @@ test "a bird that's put away or covered is let go, and is still free when it's b
 }
 
 test "a bird in the box goes on drying, in the room's still air" {
+  name = each(Name.all)
   var flock = full_table()
-  flock.touch(:rosa, :dunk)
+  flock.touch(name, :dunk)
   run(edit flock, 1)
-  flock.touch(:rosa, :put_away)
-  flock.fan = Fan { x: 135, is_on: true }
+  flock.touch(name, :put_away)
+  flock.fan = Fan { x: seats.feet_x(Int(name), :close), is_on: true }
   before = copy flock
   run(edit flock, 10)
 
   // Air that's 60% dry takes 18 units a second, and a little more while the bird swings.
-  expect 180 <= before.member(:rosa).bird.felt.water - flock.member(:rosa).bird.felt.water <= 210
+  expect 180 <= before.member(name).bird.felt.water - flock.member(name).bird.felt.water <= 210
   expect flock.cups == before.cups
+}
+
+test "the jar traps the room's air, which then no longer follows the room's" {
+  var flock = full_table()
+  flock.humidity = 75
+  flock.touch(:rosa, :cover)
+  flock.humidity = 10
+  run(edit flock, 1)
+  expect flock.air_around(flock.member(:rosa)).humidity == 0.75
+}
+
+test "letting go of a head doesn't cut short a dunk that has taken over" {
+  var flock = full_table()
+  flock.touch(:rosa, :hold(10))
+  flock.touch(:rosa, :dunk)
+  flock.touch(:rosa, :let_go)
+  run(edit flock, 1)
+  expect flock.member(:rosa).bird.felt.water > 900
 }
 
 test "the fan blows hardest right below it, and not into the jar" {

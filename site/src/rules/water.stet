@@ -69,7 +69,11 @@ pub fn Felt.new() -> Felt {
 }
 
 // This rounds up, so that only dry felt reads as 0.
-pub fn Felt.percent(self) -> Int { (@water * 100).ceil_div(felt_capacity) }
+pub fn Felt.percent(self) -> Int {
+  claim (result == 0) == (@water == 0) and 0 <= result <= 100
+
+  (@water * 100).ceil_div(felt_capacity)
+}
 
 pub fn Felt.soak(edit self, edit cup: Cup, pose: Pose, stance: Stance) {
   claim (@water > old @water) == ((old cup).is_reached(pose, stance) and old @water < felt_capacity)
