@@ -26,6 +26,8 @@ fn on_screen(tab: BrowserTab, bird: Str, facing: F64, x: F64, y: F64) -> Spot {
   Spot { x: collar.x + facing * reach * angle.cos(), y: collar.y + reach * angle.sin() }
 }
 
+fn is_near(a: Spot, b: Spot) -> Bool { (a.x - b.x).hypot(a.y - b.y) < 0.5 }
+
 fn is_inside(spot: Spot, box: BoundingBox) -> Bool {
   box.x < spot.x < box.x + box.width and box.y < spot.y < box.y + box.height
 }
@@ -88,6 +90,7 @@ test "in every seat, a beak gets wet just if its tip is drawn inside the water" 
     water = tab.bounding_box(css(".cup-{seat / 2} .water"))
     expect ((water.y - tip.y) / scale(tab) - 0.24).abs() < 0.1
     expect ((middle(water).x - tip.x) * facing_of(seat) / scale(tab) - 42.5).abs() < 0.1
+    expect (water.width / scale(tab) - 136.0).abs() < 0.1
     tab.type(cup, "60")
     expect dunk(tab, seat) == (true, true)
     tab.type(cup, "0")
@@ -134,4 +137,47 @@ test "a neck drains only once its end is drawn out of the pool, and until the po
   wait(2s)
   expect 729.0 <= units(tab, "sunny")[0] <= 731.0
   expect (end_above_pool(tab, facing) - 0.24).abs() < 0.1
+}
+
+test "the close-up's rings are on the neck's end and the beak's tip, and each lights for its own rule" {
+  (is_back, lit_rings) = each((true, 1), (false, 2))
+  tab = open_page()
+  if is_back { tab.click("Stand back") }
+  expect tab.count(css(".ring.lit")) == 0
+  tab.click("Dunk")
+  wait(800ms)
+  expect tab.count(css(".ring.lit")) == lit_rings
+    and tab.count(css(".beak-ring.lit")) == lit_rings - 1
+
+  [x, y, ..] = numbers_at(tab, ".close-up .tube", "d") else panic("the neck has no end")
+  (end, tip) = (on_screen(tab, ".close-up", 1.0, x, y), beak_tip(tab, ".close-up", 1.0))
+  expect is_near(middle_of(tab, ".ring:not(.beak-ring)"), end)
+  expect is_near(middle_of(tab, ".beak-ring"), tip)
+}
+
+test "a splash is drawn on the water where the beak went in, and only for a moment" {
+  tab = open_page()
+  tab.click("Stand back")
+  tab.click("Dunk")
+  wait(600ms)
+  expect tab.count(css(".sunny .splash")) == 0
+  tab.click("Stand back")
+  wait(200ms)
+  ripple = middle_of(tab, ".sunny .splash ellipse:first-child")
+  expect (ripple.y - tab.bounding_box(css(".cup-1 .water")).y).abs() < 0.5
+  expect (ripple.x - beak_tip(tab, ".stage .sunny", 1.0).x).abs() / scale(tab) < 8.0
+  wait(1s)
+  expect tab.count(css(".sunny .splash")) == 0
+}
+
+test "the jar is drawn round its own bird, whichever way that faces" {
+  tab = open_page()
+  (bird, facing) = each(("Sunny", 1.0), ("Minty", -1.0))
+  tab.click(bird)
+  tab.click("Pause")
+  tab.click("Jar")
+  jar = tab.bounding_box(css(".jar"))
+  expect is_inside(beak_tip(tab, ".stage .{bird.lower_ascii()}", facing), jar)
+  expect is_inside(middle_of(tab, ".stage .{bird.lower_ascii()} .belly .glass"), jar)
+  expect tab.bounding_boxes(css(".stage .pin")).count(pin => pin.overlaps(jar)) == 1
 }

@@ -16,6 +16,7 @@ test "through a whole cycle, a bird is drawn with the liquid that its card gives
     expect belly + neck + head == 1000.0
     expect (surface(tab, "belly-pool") - (belly - 880.0) / 40.0).abs() < 0.011
     expect numbers_at(tab, ".stage .rosa .neck-column", "stroke-dasharray")[0] == neck
+    expect numbers_at(tab, ".stage .rosa .neck-column", "pathLength") == [200.0]
     expect tab.count(css(".stage .rosa .head-pool")) == (if head > 0.0 { 1 } else { 0 })
     if head > 0.0 {
       expect (surface(tab, "head-pool") - (head * 0.145 - 15.0)).abs() < 0.011
@@ -54,6 +55,19 @@ test "the neck falls only while its lower end is drawn out of the pool" {
   }
 
   expect falls > 20
+}
+
+test "bubbles rise up a neck only while it drains" {
+  tab = open_page()
+  bubbles = css(".stage .sunny .bubbles")
+  tab.type("Pivot", "5")
+  tab.click("Warm")
+  wait(6s)
+  expect units(tab, "sunny")[1] == 200.0 and tab.count(bubbles) == 0
+  tab.click("Warm")
+  tab.click("Dunk")
+  wait(500ms)
+  expect units(tab, "sunny")[0] > 600.0 and tab.count(bubbles) == 1
 }
 
 test "on the screen, a beak gets wet just if its tip is inside the water" {
