@@ -151,6 +151,36 @@ test "a bird that's put away while it's warmed and dunked comes back with no fin
   expect tab.count(css(".stage .finger")) == 0 and mood(tab, "sunny") == "Dry, and needs a dunk"
 }
 
+test "a dunk, a flick or a warm finger ends a pause, and sliding the pivot doesn't" {
+  tab = open_page()
+  tab.click("Pause")
+  tab.type("Pivot", "1")
+  expect tab.is_visible("Play")
+  tab.click(each("Dunk", "Flick", "Warm"))
+  expect tab.is_visible("Pause")
+}
+
+test "a bird that stands back does so in its next seat too, and the fan finds it there" {
+  tab = open_page()
+  tab.click("Stand back")
+  tab.click("Move right")
+  tab.click("Fan")
+  expect feet_x(tab, "sunny") == 1055.0
+    and helpers.numbers_at(tab, ".fan", "transform")[0] == 1055.0
+}
+
+test "a click fills just the cup that was clicked" {
+  clicked = each(0..3)
+  cups = ["Left cup", "Middle cup", "Right cup"]
+  tab = open_page()
+  tab.click("Pause")
+  for cup in cups { tab.type(cup, "50") }
+  tab.click(css(".cup-{clicked} .bowl"))
+  for number, cup in cups {
+    expect tab.value(cup) == if number == clicked { "100" } else { "50" }
+  }
+}
+
 test "damp air stifles every wet bird" {
   tab = open_page()
   tab.type("Humidity", "90")

@@ -58,3 +58,14 @@ test "a reset brings back the opening table, and keeps the field notes" {
   expect seating(tab)[2] == "Sunny" and wetness(tab, "sunny") == "0% wet"
   expect tab.value("Humidity") == "40" and text_at(tab, ".tally") == "1 of 9 discovered"
 }
+
+test "a reset brings back the opening charts, at the usual speed" {
+  tab = open_page()
+  tab.click("Dunk")
+  tab.click("4×")
+  wait(1s)
+  expect tab.count(css(".lane.sunny .mark")) == 1
+  tab.click("How to play")
+  tab.click("Reset the table")
+  expect tab.count(css(".lane.sunny .mark")) == 0 and tab.attribute("1×", "aria-pressed") == "true"
+}
