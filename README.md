@@ -31,24 +31,48 @@ tried only in Chromium. It needs Node 22.15 or later to run or test.
 1. **A bird's liquid always totals 1000 whole units.** It's proved that the belly, the neck and the head
    add up to that, that none is negative, and that the head is empty until the neck is full.
 2. **The neck drains only when tilting uncovers its lower end.** It's proved that no tick lowers the neck
-   or the head otherwise, that it takes a tilt of at least 55° to uncover the end, and that a full bow
-   always does.
+   or the head unless that end is above the pool, and that nothing climbs while it is. It takes a tilt of
+   at least 55° to uncover the end, and a full bow always does.
 3. **A beak gets wet only if it reaches the water.** It's proved that no tick wets a bird unless its tip
-   is inside its cup and under the surface. A bird that stands back, tilts less than 60° or has under
-   half a cup never reaches, and a full bow from close by always reaches a full cup.
+   is inside its own cup and under the surface, as the tick found it. A bird that stands back, tilts less
+   than 60° or has under half a cup never reaches, and a full bow from close by always reaches a full cup.
 
-It's also proved that nothing you do to a bird moves its liquid or wets it directly, that touching a bird
-under the jar changes nothing, and that no two birds share a seat.
+These are proved too:
 
-Those proofs are about the model in site/src/rules, which finds the beak and the neck's end in whole
-degrees. These are only tested:
+- All that a bird drinks comes out of the cup at its seat, and time lowers a cup only while the beak of
+  one of its birds is in it.
+- A nod that wets a beak is noted as a sip, and no splash is noted unless the beak is in the water.
+- Nothing you do to a bird moves its liquid or wets it directly, or changes any other bird, except to
+  trade seats with it.
+- No touch, on any bird, changes the one that's under the jar.
+- No hand or finger is on a bird that's under the jar or in the box.
+- No two birds share a seat, the jar is always over a seated bird, and time changes no bird's seat, stance
+  or pivot.
 
-- That the model's geometry agrees with real trigonometry and with the drawing, and that each bird drinks
-  from its own cup and lowers it.
+### Where the proofs stop
+
+They're about the model in site/src/rules, and not about what's drawn, or which touch a control sends.
+"Reset the table" puts a whole new flock in place, so the rules about change don't reach across it.
+
+The model rounds a bird's tilt toward upright, to a whole degree, so a bird is drawn up to a degree further
+over than the rules take it to be. At that whole degree, it's proved that the beak's tip, the neck's end
+and the belly's middle are each placed within 0.1 of where real trigonometry puts them, across and up.
+The picture is 1710 wide. The claims have their own copies of the measurements, so a change to a bird's
+or a cup's shape has to be made there too.
+
+### What's only tested
+
+- That the drawing agrees with the model. In Chromium, the beak's tip is measured against the water in all
+  six seats, and the neck's end against its pool for a bird that faces each way.
+- That time passes for every bird, and how fast liquid climbs and drains and felt soaks and dries.
 - The swing, the temperatures, the fan and the jar's air, and so whether a bird finds a rhythm.
-- The cards, the charts, the field notes, the gestures and the phone's layout.
+- The cards, the charts, the field notes, the keys and the phone's layout.
+- The gestures, including that every grip ends when the window loses the focus.
+- That each sip asks for its bird's chime once, and only while the chimes are on.
 
-The chimes are only tested to switch on without breaking the page. Nothing checks how they sound.
+Nothing checks that the browser really sounds a chime, only that trying doesn't break the page. Nor is it
+checked that a long press opens no menu, or that a new press ends a grip whose release was never reported.
+Indexes, sums and ranges that the compiler can't prove safe are checked as the page runs.
 
 ## Choices that the brief left open
 
