@@ -40,7 +40,7 @@ tried only in Chromium. It needs Node 22.15 or later to run or test.
 These are proved too:
 
 - All that a bird drinks comes out of the cup at its seat, and time lowers a cup only while the beak of
-  one of its birds is in it.
+  one of its birds is in it. It always does then, unless that beak is already soaked.
 - A nod that wets a beak is noted as a sip, and no splash is noted unless the beak is in the water.
 - Nothing you do to a bird moves its liquid or wets it directly, or changes any other bird, except to
   trade seats with it.
@@ -64,7 +64,7 @@ or a cup's shape has to be made there too.
 
 - That the drawing agrees with the model. In Chromium, the beak's tip is measured against the water in all
   six seats, and the neck's end against its pool for a bird that faces each way.
-- That time passes for every bird, and how fast liquid climbs and drains and felt soaks and dries.
+- That liquid does climb and drain as time passes, and how fast it moves and felt soaks and dries.
 - The swing, the temperatures, the fan and the jar's air, and so whether a bird finds a rhythm.
 - The cards, the charts, the field notes, the keys and the phone's layout.
 - The gestures, including that every grip ends when the window loses the focus.

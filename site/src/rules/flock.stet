@@ -257,6 +257,15 @@ pub fn Flock.tick(edit self) {
       or any member in @members { is_drinking_from(cup, old @cups[cup], member) }
   }
 
+  // Time does pass, and no thirsty beak is left in the water without its cup going down.
+  claim @now == old @now + 1
+  claim every i, member in @members {
+    if bird.is_drinking(member.bird, (old self).cup_for(member))
+        and old @members[i].bird.felt.water < water.felt_capacity {
+      @cup_for(member).water < (old self).cup_for(member).water
+    }
+  }
+
   @now += 1
   for at, name in Name.all {
     invariant every i in at..bird_count { identical(@members[i], old @members[i]) }
