@@ -1,4 +1,5 @@
-import ./flock { Fan }
+import ./flock { Fan, Touch }
+import ./water { Stance }
 import ./helpers { run }
 import ./opening { Opening }
 
@@ -51,4 +52,21 @@ test "a miss by hand isn't the bird's own, and a wet bird that's warmed isn't a 
   flock.touch(:rosa, :warm(true))
   run(edit flock, 1)
   expect found_within(edit flock, 30).is_empty()
+}
+
+test "a bird that's flicked into a bow every three seconds has no rhythm, and earns no note" {
+  var flock = Opening().flock
+  flock.touch(:sunny, :place(2, each(Stance.all)))
+  for _ in 0..6 {
+    for _ in 0..2 { flock.touch(:sunny, :flick) }
+    expect found_within(edit flock, 3).is_empty()
+  }
+
+  expect flock.member(:sunny).diary.nods.size == 6
+}
+
+test "a dry bird that's warmed and then flicked over isn't a hand engine" {
+  var flock = Opening().flock
+  for how in [Touch.warm(true), Touch.flick, Touch.flick] { flock.touch(:sunny, how) }
+  expect found_within(edit flock, 1).is_empty() and flock.member(:sunny).diary.nods.size == 1
 }
