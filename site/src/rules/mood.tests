@@ -79,3 +79,30 @@ test "a bird that's let go after a long drink isn't face down" {
   flock.tick()
   expect rosa(flock) == "Finding a rhythm"
 }
+
+type Lean = Int where 0 <= it <= 23
+type Pause = Int where 0 <= it <= 250
+type Shove = flick | dunk | hold(Lean) | let_go
+
+test "a bird that has nothing to run on never nods by itself, however its head is handled" (
+  pivot: Pivot,
+  shoves: List<(Shove, Pause)>,
+) {
+  var flock = full_table()
+  flock.humidity = 100  // Nothing evaporates, so no liquid climbs.
+  flock.touch(:rosa, :slide_pivot(pivot))
+  for (shove, pause) in shoves {
+    flock.touch(:rosa, match shove {
+      :flick => :flick
+      :dunk => :dunk
+      :hold(lean) => :hold(80 - 5 * lean)
+      :let_go => :let_go
+    })
+
+    for _ in 0..pause {
+      flock.tick()
+      expect flock.member(:rosa).diary.latest_own_nod() is none
+      expect pivot <= -4 or rosa(flock) != "Face down"
+    }
+  }
+}
