@@ -81,6 +81,8 @@ Indexes, sums and ranges that the compiler can't prove safe are checked as the p
 - There's no dropper, because of rule 3. Dunk only pushes the head down, so it can miss.
 - The jar covers one bird and its side of the cup. That bird can still drink, so damp air is what
   stops it.
+- A bow that begins within two seconds of a touch on the head is the player's, and counts toward no
+  rhythm.
 - A bird stands either close to its cup or a step back. One that's put away goes on drying in the box.
 - The physics is tuned to be good to watch. It has the real toy's causes and effects, but not its numbers.
 

@@ -6,6 +6,9 @@ import ./ticks
 const bow_begins = 62
 const bow_ends = 45
 
+// A bird that's flicked or thrown swings on, so a bow that begins this soon after isn't its own.
+const push_lasts = 2 * ticks.per_second
+
 const memory = 120 * ticks.per_second
 
 // `is_sip` says whether the beak reached the water.
@@ -15,23 +18,26 @@ pub type Diary {
   pub readonly nods: List<Nod> = [],
   pub readonly is_bowed: Bool = false,
   pub readonly last_splash: Int? = none,
-  last_handled: Int = 0,
+  last_handled: Int? = none,
 }
   // A bow that's under way has a nod, for a sip to be noted on.
   claim if @is_bowed { not @nods.is_empty() }
 
 pub fn Diary.new() -> Diary { Diary {} }
 
+pub fn Diary.note_handling(edit self, now: Int) { @last_handled = now }
+
 pub fn Diary.note(edit self, now: Int, bird: Bird, is_in_water: Bool) {
   claim if is_in_water { @nods.last()?.is_sip == true } else { @last_splash == old @last_splash }
 
-  if bird.hand != :away { @last_handled = now }
+  if bird.hand != :away { @note_handling(now) }
   degrees = bird.swing.degrees()
   if degrees < bow_ends { @is_bowed = false }
   if not @is_bowed and (degrees >= bow_begins or is_in_water) {
     @is_bowed = true
     @nods.retain(nod => now - nod.tick < memory)
-    @nods.push(Nod { tick: now, is_by_hand: bird.hand != :away, was_dry: bird.felt.water == 0 })
+    is_by_hand = @last_handled is some(tick) and now - tick < push_lasts
+    @nods.push(Nod { tick: now, is_by_hand, was_dry: bird.felt.water == 0 })
   }
 
   if is_in_water and edit @nods.last() is some(nod) and not nod.is_sip {
@@ -53,7 +59,7 @@ pub fn Diary.seconds_since_nod(self, now: Int) -> F64? {
 // How long the bird has stayed in its bow with no hand to hold it there.
 pub fn Diary.seconds_down(self, now: Int) -> F64 {
   if @is_bowed and @nods.last() is some(nod) {
-    ticks.to_seconds(now - max(nod.tick, @last_handled))
+    ticks.to_seconds(now - max(nod.tick, @last_handled else nod.tick))
   } else {
     0.0
   }

@@ -173,7 +173,10 @@ pub fn Flock.touch(edit self, name: Name, touch: Touch) {
   edit member = @members[Int(name)]
   match touch {
     :dunk => member.bird.dunk()
-    :flick => member.bird.flick()
+    :flick => {
+      member.bird.flick()
+      member.diary.note_handling(@now)
+    }
     :hold(tilt) => member.bird.hand = :holding(tilt)
     :let_go => if member.bird.hand is :holding(_) { member.bird.hand = :away }
     :warm(is_on) => member.bird.is_warmed = is_on
