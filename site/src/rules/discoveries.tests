@@ -70,3 +70,11 @@ test "a dry bird that's warmed and then flicked over isn't a hand engine" {
   for how in [Touch.warm(true), Touch.flick, Touch.flick] { flock.touch(:sunny, how) }
   expect found_within(edit flock, 1).is_empty() and flock.member(:sunny).diary.nods.size == 1
 }
+
+test "covering a bird that damp air has already stopped isn't stopping it with the jar" {
+  var flock = Opening().flock
+  flock.humidity = 90
+  run(edit flock, 30)
+  flock.touch(:rosa, :cover)
+  expect found_within(edit flock, 30).is_empty()
+}
