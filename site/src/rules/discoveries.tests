@@ -78,3 +78,18 @@ test "covering a bird that damp air has already stopped isn't stopping it with t
   flock.touch(:rosa, :cover)
   expect found_within(edit flock, 30).is_empty()
 }
+
+test "the jar is credited with a stop just if the same bird goes on nodding without it" {
+  (humidity, is_fanned) = each((20, false), (70, false), (78, false), (85, true), (95, true))
+  var flock = Opening().flock
+  flock.touch(:rosa, :slide_pivot(each(-3, 0, 3)))
+  flock.humidity = humidity
+  flock.fan = Fan { x: 135, is_on: is_fanned }
+  var uncovered = copy flock
+  run(edit uncovered, 90)
+  goes_on = uncovered.member(:rosa).diary.seconds_since_nod(uncovered.now) is some(seconds)
+    and seconds < 45.0
+
+  flock.touch(:rosa, :cover)
+  expect found_within(edit flock, 90).has(:under_glass) == goes_on
+}
