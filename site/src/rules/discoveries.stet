@@ -74,8 +74,9 @@ fn is_shown_by(member: Member, discovery: Discovery, flock: Flock) -> Bool {
     :whole_flock => false
     :hand_engine => state == :warmed and diary.is_bowed and own_nod?.was_dry == true
     :tailwind => state is :steady(seconds) and seconds < 4.0
-    :under_glass =>
-      state == :stifled(true) and (diary.seconds_since_nod(flock.now) else 0.0) > still_seconds
+    :under_glass => state == :stifled(true)
+      and (diary.seconds_since_nod(flock.now) else 0.0) > still_seconds
+      and mood.is_dry_enough(flock.room_air_at(member), member.bird.pivot)
     :just_short => state == :out_of_reach and not diary.is_bowed and own_nod?.is_sip == false
     :face_first => state == :face_down
     :stubborn => state == :too_steady and member.bird.liquid.head == liquid.head_capacity

@@ -125,6 +125,11 @@ pub fn Flock.cup_for(self, member: Member) -> Cup {
 
 pub fn Flock.air_around(self, member: Member) -> Air {
   if @jar is some(jar) and jar.over == member.name { return Air { humidity: jar.humidity } }
+  @room_air_at(member)
+}
+
+// The air that a bird would have with no jar over it.
+pub fn Flock.room_air_at(self, member: Member) -> Air {
   Air { humidity: F64(@humidity) / 100.0, breeze: @fan.breeze_on(member) }
 }
 

@@ -1,4 +1,5 @@
 // How a bird is getting on, and if it's stopping, why.
+import ./bird { Air }
 import ./flock { Flock, Member }
 import ./shape { Pivot, Pose }
 import ./warmth
@@ -10,6 +11,10 @@ const too_high = 4
 // These were measured from the simulation, and a test holds them to it.
 fn chill_to_tip(pivot: Pivot) -> F64 {
   if pivot <= -3 { 2.4 } else { 3.0 + 0.12 * F64(pivot) }
+}
+
+pub fn is_dry_enough(air: Air, pivot: Pivot) -> Bool {
+  warmth.deepest_chill(air.thirst()) >= chill_to_tip(pivot)
 }
 
 const longest_sip_seconds = 4.0
@@ -30,7 +35,7 @@ pub fn of(flock: Flock, member: Member) -> Mood {
   bird = member.bird
   is_wet = bird.felt.water > 0
   is_covered = flock.is_covered(member.name)
-  can_chill = warmth.deepest_chill(flock.air_around(member).thirst()) >= chill_to_tip(bird.pivot)
+  can_chill = is_dry_enough(flock.air_around(member), bird.pivot)
   full_bow = Pose { degrees: shape.furthest_forward, pivot: bird.pivot }
 
   if bird.hand != :away { return :in_hand }
