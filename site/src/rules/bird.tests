@@ -91,3 +91,13 @@ test "a bird that's held back until its head is full doesn't stay leaning backwa
   _ = bows(edit bird, edit cup, Air { humidity: 1.0 }, 20)
   expect bird.swing.tilt > 0.0
 }
+
+const parching_air = Air { humidity: 0.0, breeze: 1.0 }
+
+test "a wet head that can't tip doesn't freeze in dry air under the fan" {
+  var bird = Bird { pivot: 5, hand: :holding(80) }, cup = Cup {}
+  _ = bows(edit bird, edit cup, parching_air, 30)
+  bird.hand = :away
+  _ = bows(edit bird, edit cup, parching_air, 11)
+  expect 0.0 < bird.warmth.head < 6.0
+}
