@@ -101,3 +101,24 @@ test "a wet head that can't tip doesn't freeze in dry air under the fan" {
   _ = bows(edit bird, edit cup, parching_air, 11)
   expect 0.0 < bird.warmth.head < 6.0
 }
+
+type Seconds = Int where 0 <= it <= 15
+
+test "in the harshest air, however it's handled, a bird stays between freezing and a finger's heat" (
+  pivot: Pivot,
+  is_warmed: Bool,
+  turns: List<(Degrees, Seconds)>,
+) {
+  set_time_limit(120s)
+  var bird = Bird { pivot, is_warmed }
+  for (degrees, seconds) in turns {
+    for hand in [Hand.holding(80), Hand.holding(degrees), Hand.away] {
+      var cup = Cup {}
+      bird.hand = hand
+      for _ in 0..seconds * ticks.per_second {
+        bird.tick(edit cup, parching_air)
+        expect 0.0 < bird.warmth.head < 33.0 and 0.0 < bird.warmth.belly < 33.0
+      }
+    }
+  }
+}
