@@ -58,11 +58,12 @@ pub fn Bird.leave_alone(edit self) {
   @is_warmed = false
 }
 
-// The units of water a second that the head is losing. Felt that's nearly dry loses less.
+// The units of water a second that the head is losing. Felt that's nearly dry or very cold loses
+// less.
 pub fn Bird.evaporation(self, air: Air) -> F64 {
   if @felt.water == 0 { return 0.0 }
   dampness = min(0.3 + F64(@felt.water) / 500.0, 1.0)
-  air.thirst() * dampness * (1.0 + @swing.speed.abs() / 400.0)
+  air.thirst() * dampness * @warmth.volatility() * (1.0 + @swing.speed.abs() / 400.0)
 }
 
 pub spec fn is_drinking(bird: Bird, cup: Cup) -> Bool {

@@ -109,7 +109,6 @@ test "in the harshest air, however it's handled, a bird stays between freezing a
   is_warmed: Bool,
   turns: List<(Degrees, Seconds)>,
 ) {
-  set_time_limit(120s)
   var bird = Bird { pivot, is_warmed }
   for (degrees, seconds) in turns {
     for hand in [Hand.holding(80), Hand.holding(degrees), Hand.away] {

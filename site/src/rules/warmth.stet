@@ -17,6 +17,10 @@ pub data Warmth { head: F64 = room, belly: F64 = room }
 // How much colder the head is. This is what lifts the liquid.
 pub fn Warmth.gap(self) -> F64 { @belly - @head }
 
+// How readily water leaves the head, from 0 to 1. This falls away over the last five degrees above
+// freezing, so evaporation never takes a head that far.
+pub fn Warmth.volatility(self) -> F64 { min(@head / 5.0, 1.0) }
+
 // `evaporation` is in units of water a second.
 pub fn Warmth.exchange(edit self, evaporation: F64, is_warmed: Bool) {
   @head += ((room - @head) * pull_of_room - evaporation * chill_per_unit) * ticks.length
