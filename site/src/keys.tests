@@ -69,3 +69,9 @@ test "a reset brings back the opening charts, at the usual speed" {
   tab.click("Reset the table")
   expect tab.count(css(".lane.sunny .mark")) == 0 and tab.attribute("1×", "aria-pressed") == "true"
 }
+
+test "a dunk that the jar refuses doesn't end a pause" {
+  tab = open_page()
+  for key in ["j", "p", "d"] { tab.press(key) }
+  expect tab.is_visible("Play")
+}
