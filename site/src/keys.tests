@@ -75,3 +75,11 @@ test "a dunk that the jar refuses doesn't end a pause" {
   for key in ["j", "p", "d"] { tab.press(key) }
   expect tab.is_visible("Play")
 }
+
+test "with a covered bird selected, only the pause key ends a pause" {
+  command = each(commands)
+  tab = open_page()
+  for key in ["j", "p"] { tab.press(key) }
+  tab.press(command.keys)
+  expect tab.is_visible("Pause") == (command.id == :pause)
+}
