@@ -42,7 +42,9 @@ pub fn touch(name: Name, how: Touch) {
   @flock.touch(name, how)
 
   // These take time to show, so on a paused table they'd seem to do nothing.
-  if how is :dunk | :flick | :hold(_) | :warm(true) { clock.resume() }
+  if how is :dunk | :flick | :hold(_) | :warm(true) and not @flock.is_covered(name) {
+    clock.resume()
+  }
 }
 
 pub fn toggle_warmth(name: Name) { touch(name, :warm(not @flock.member(name).bird.is_warmed)) }
