@@ -35,3 +35,30 @@ test "a phone's picture holds still until a bird that's dragged to another cup i
   wait(1s)
   expect seating(tab) == ["Rosa", "Sunny"]
 }
+
+// A phone that's turned to the right cup, which has no birds, while Sunny is still selected.
+fn open_at_empty_cup() -> BrowserTab {
+  tab = open_phone()
+  for button in ["See the right cup", "Put away", "See the middle cup", "See the right cup"] {
+    tab.click(button)
+  }
+
+  expect seating(tab) == ["Set out Skye", "Set out Skye"]
+  tab
+}
+
+test "a phone that's at an empty cup turns back to the bird that's dunked" {
+  tab = open_at_empty_cup()
+  tab.click("Dunk")
+  wait(1s)
+  expect seating(tab) == ["Sunny", "Minty"]
+}
+
+test "a phone stays at an empty cup when the fan is tapped there" {
+  tab = open_phone()
+  for button in ["See the right cup", "Fan", "Put away", "See the right cup"] { tab.click(button) }
+  wait(1s)
+  tab.click(css(".grip-fan"))
+  wait(1s)
+  expect tab.count(css(".fan.on")) == 0 and seating(tab) == ["Set out Skye", "Set out Skye"]
+}
