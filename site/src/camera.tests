@@ -62,3 +62,23 @@ test "a phone stays at an empty cup when the fan is tapped there" {
   wait(1s)
   expect tab.count(css(".fan.on")) == 0 and seating(tab) == ["Set out Skye", "Set out Skye"]
 }
+
+test "whichever tool is used on a phone, the selected bird is in sight afterward" {
+  buttons = each<List<Text>>(
+    ["Dunk"],
+    ["Flick"],
+    ["Warm"],
+    ["Fan"],
+    ["Jar"],
+    ["Move left"],
+    ["Move right"],
+    ["Stand back"],
+    ["Put away"],
+    ["Jar", "See the right cup", "Jar"],
+    ["How to play", "Reset the table"],
+  )
+  tab = open_at_empty_cup()
+  for button in buttons { tab.click(button) }
+  wait(1s)
+  expect seating(tab).has(text_at(tab, ".advice strong"))
+}
