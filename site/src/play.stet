@@ -13,6 +13,9 @@ pub var flock = @first.flock
 pub var past = @first.past
 var chosen = opening.newcomer
 
+// A cup with no birds that the player has turned to, until a bird is next selected or worked on.
+var empty_cup: seats.CupNumber? = none
+
 // The birds on the table, from left to right.
 pub live seated = @flock.members
   .filter(it => it.seat is not none)
@@ -22,7 +25,25 @@ pub live seated = @flock.members
 // The bird that the tools work on. If the chosen one has been put away, it's any that's still out.
 pub live selected: Name? = if @seated.has(@chosen) { @chosen } else { @seated.first() }
 
-pub fn select(name: Name) { @chosen = name }
+// The cup that the player is attending to.
+pub live current_cup: seats.CupNumber? = if @selected is some(name) and @empty_cup is none {
+  @flock.member(name).seat.map(seat => seats.cup_of(seat))
+} else {
+  @empty_cup
+}
+
+pub fn select(name: Name) {
+  @chosen = name
+  @empty_cup = none
+}
+
+// Selects one of a cup's birds, if it has any, so that the tools work on one that can be seen.
+pub fn turn_to(cup: seats.CupNumber) {
+  @empty_cup = cup
+  for seat in [2 * cup + 1, 2 * cup] {
+    if @flock.sitter(seat) is some(member) { select(member.name) }
+  }
+}
 
 // Selects the next bird to the left or the right, and goes round at the ends.
 pub fn select_beside(name: Name, step: Int) {
@@ -33,7 +54,7 @@ pub fn select_beside(name: Name, step: Int) {
 pub fn start_over() {
   @flock = @first.flock
   @past = @first.past
-  @chosen = opening.newcomer
+  select(opening.newcomer)
   clock.set_speed(:normal)
 }
 
@@ -50,11 +71,13 @@ pub fn touch(name: Name, how: Touch) {
 pub fn toggle_warmth(name: Name) { touch(name, :warm(not @flock.member(name).bird.is_warmed)) }
 
 pub fn toggle_jar(name: Name) {
+  select(name)
   if @flock.is_covered(name) { @flock.lift_jar() } else { touch(name, :cover) }
 }
 
 // Brings the fan over a bird, or turns it off if it's already blowing there.
 pub fn toggle_fan_over(name: Name) {
+  select(name)
   member = @flock.member(name)
   seat = member.seat else return
   @flock.fan = Fan {

@@ -52,7 +52,7 @@ pub view Stage() {
       <button
         aria-label="See the {seats.cup_name(number).lower_ascii()}"
         aria-pressed={camera.cup == number}
-        on.click={camera.turn_to(number)}
+        on.click={play.turn_to(number)}
       >
         {seats.cup_name(number)}
       </button>
