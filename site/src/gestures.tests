@@ -161,3 +161,12 @@ test "a click switches the fan, and a drag slides it as far as the end of its ra
   tab.pointer_up()
   expect tab.attribute(css(".fan.on"), "transform") == "translate(50 56)"
 }
+
+// A fired event has no button down, so this is how a release that went missing shows itself.
+test "a finger comes off a belly when the mouse is seen moving with no button down" {
+  tab = open_page()
+  grab(tab, 700.0, 375.0)
+  expect mood(tab, "sunny") == "Warmed by a finger"
+  tab.fire_event(role(:img, "The table"), "pointermove")
+  expect mood(tab, "sunny") == "Dry, and needs a dunk"
+}
