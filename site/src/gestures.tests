@@ -170,3 +170,17 @@ test "a finger comes off a belly when the mouse is seen moving with no button do
   tab.fire_event(role(:img, "The table"), "pointermove")
   expect mood(tab, "sunny") == "Dry, and needs a dunk"
 }
+
+test "any sign of a missing release ends any grip, and nothing follows the mouse afterward" {
+  (x, y) = each((715.0, 195.0), (700.0, 375.0), (705.0, 315.0), (715.0, 480.0), (855.0, 56.0))
+  tab = open_page()
+  grab(tab, x, y)
+  expect tab.count(css(".gripping")) == 1
+  tab.fire_event(role(:img, "The table"), each("pointerdown", "pointermove"))
+  expect tab.count(css(".gripping")) == 0
+  point(tab, 1000.0, 400.0)
+  wait(400ms)
+  expect mood(tab, "sunny") == "Dry, and needs a dunk" and tilt(tab, "sunny") < 5.0
+  expect feet_x(tab, "sunny") == 705.0 and tab.value("Pivot") == "0"
+  expect tab.attribute(css(".fan:not(.on)"), "transform") == "translate(855 56)"
+}
