@@ -67,11 +67,12 @@ or a cup's shape has to be made there too.
 - That liquid does climb and drain as time passes, and how fast it moves and felt soaks and dries.
 - The swing, the temperatures, the fan and the jar's air, and so whether a bird finds a rhythm.
 - The cards, the charts, the field notes, the keys and the phone's layout.
-- The gestures, including that every grip ends when the window loses the focus.
+- The gestures, including that every grip ends when the window loses the focus, or when a press or a
+  move shows that its release went missing.
 - That each sip asks for its bird's chime once, and only while the chimes are on.
 
 Nothing checks that the browser really sounds a chime, only that trying doesn't break the page. Nor is it
-checked that a long press opens no menu, or that a new press ends a grip whose release was never reported.
+checked that a long press opens no menu.
 Indexes, sums and ranges that the compiler can't prove safe are checked as the page runs.
 
 ## Choices that the brief left open

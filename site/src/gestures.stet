@@ -1,5 +1,6 @@
 // Handling the birds in the picture. Each pointer has its own grip, so two fingers can warm two
 // birds.
+import browser
 import ./play
 import ./rules/flock { Name, fan_margin }
 import ./rules/seats
@@ -57,7 +58,13 @@ fn value_of(handle: Handle) -> F64 {
   }
 }
 
+fn has_no_button_down(event: PointerEvent) -> Bool {
+  browser.event_of(event.handle)?.as<MouseEvent>()?.buttons == 0
+}
+
 pub fn move(event: PointerEvent) {
+  // This pointer's release was never reported.
+  if @grips.has(event.id) and has_no_button_down(event) { cancel(event) }
   spot = spot_of(event)
   if edit @grips.get(event.id) is some(grip) {
     grip.has_moved =

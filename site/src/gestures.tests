@@ -184,3 +184,12 @@ test "any sign of a missing release ends any grip, and nothing follows the mouse
   expect feet_x(tab, "sunny") == 705.0 and tab.value("Pivot") == "0"
   expect tab.attribute(css(".fan:not(.on)"), "transform") == "translate(855 56)"
 }
+
+test "a finger keeps its grip as it drags, though it has no buttons" {
+  tab = open_page()
+  table = role(:img, "The table")
+  tab.finger_down(table, 705.0, 195.0)
+  tab.finger_move(table, 805.0, 215.0)
+  wait(1s)
+  expect 47.0 < tilt(tab, "sunny") < 49.0
+}
