@@ -126,3 +126,12 @@ test "random play breaks nothing" {
   tab = open_page()
   tab.run_random_steps(60)
 }
+
+test "the last of a cup's water is only as wide as the bottom of its bowl" {
+  tab = open_page()
+  tab.type("Middle cup", "10")
+
+  // The bowl is 136 wide, but only 89.3 at this height.
+  [left, _, right] = numbers_at(tab, ".cup-1 .waterline", "d") else panic("there's no waterline")
+  expect (right - left - 89.3).abs() < 0.1
+}
