@@ -135,3 +135,31 @@ test "the last of a cup's water is only as wide as the bottom of its bowl" {
   [left, _, right] = numbers_at(tab, ".cup-1 .waterline", "d") else panic("there's no waterline")
   expect (right - left - 89.3).abs() < 0.1
 }
+
+// Points along the left side of a bowl or of its water, from the top to the middle of the floor.
+fn left_side(tab: BrowserTab, shape: Str) -> List<(F64, F64)> {
+  [x, top, y, bend_x, bend_y, end_x, end_y, ..] = numbers_at(tab, shape, "d") else panic("no side")
+  var points: List<(F64, F64)> = [(x, top)]
+  for step in 0..=200 {
+    t = F64(step) / 200.0
+    (a, b, c) = ((1.0 - t) * (1.0 - t), 2.0 * t * (1.0 - t), t * t)
+    points.push((a * x + b * bend_x + c * end_x, a * y + b * bend_y + c * end_y))
+  }
+
+  points
+}
+
+test "at every level, the water's edge and both ends of its surface lie along the glass" {
+  tab = open_page()
+  tab.click("Pause")
+  glass = left_side(tab, ".cup-1 .bowl")
+  for percent in 1..=100 {
+    tab.type("Middle cup", "{percent}")
+    edge = left_side(tab, ".cup-1 .water")
+    expect numbers_at(tab, ".cup-1 .waterline", "d") == [edge[0].0, edge[0].1, -edge[0].0]
+    for (x, y) in edge {
+      is_on_wall = x == glass[0].0 and glass[0].1 <= y <= glass[1].1
+      expect is_on_wall or glass.any(((at_x, at_y)) => (x - at_x).hypot(y - at_y) < 0.4)
+    }
+  }
+}
