@@ -3,14 +3,27 @@ import ../rules/shape
 import ../rules/water { Cup, bowl_floor, bowl_radius, bowl_rim }
 import ./frame { leg_length }
 
-const corner = 14
+// The bowl is as wide as the rules say, but its sides curve in over this much of its depth.
+const curve_depth = 28.0
 
-// The bowl, from the height `top` down. It's drawn as wide as the rules say, with round corners.
+// The height at which a bowl that's cut off at `top` starts to curve in, and how far along the
+// whole bowl's curve that is, from 0 at the wall to 1 at the middle of the floor.
+fn curve_start(top: F64) -> (F64, F64) {
+  depth = min(top - F64(bowl_floor), curve_depth)
+  (F64(bowl_floor) + depth, 1.0 - (depth / curve_depth).sqrt())
+}
+
+fn half_width(height: F64) -> Text {
+  (_, along) = curve_start(height)
+  (F64(bowl_radius) * (1.0 - along * along)).to_fixed(2)
+}
+
+// The bowl, from the height `top` down.
 fn bowl(top: F64) -> Text {
-  (side, floor) = (bowl_radius, -bowl_floor)
-  round = min(F64(floor) + top, F64(2 * corner))
-  y = F64(floor) - round
-  "M {-side} {(-top).to_fixed(2)} V {y} Q {-side} {floor} 0 {floor} Q {side} {floor} {side} {y} V {(-top).to_fixed(2)}"
+  (start, along) = curve_start(top)
+  (side, bend) = (half_width(top), (F64(bowl_radius) * (1.0 - along)).to_fixed(2))
+  (top_y, start_y, floor_y) = ((-top).to_fixed(2), (-start).to_fixed(2), -bowl_floor)
+  "M -{side} {top_y} V {start_y} Q -{bend} {floor_y} 0 {floor_y} Q {bend} {floor_y} {side} {start_y} V {top_y}"
 }
 
 pub view Coupe(cup: Cup) {
@@ -23,7 +36,10 @@ pub view Coupe(cup: Cup) {
   />
   if cup.water > 0 {
     <path class="water" d="{bowl(@level)} Z"/>
-    <path class="waterline" d="M {-bowl_radius} {(-@level).to_fixed(2)} H {bowl_radius}"/>
+    <path
+      class="waterline"
+      d="M -{half_width(@level)} {(-@level).to_fixed(2)} H {half_width(@level)}"
+    />
   }
   <path class="bowl" d={bowl(F64(bowl_rim))}/>
   <path class="gleam" d="M -59 20 v 10 q 1 14 20 19"/>

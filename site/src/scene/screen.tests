@@ -90,7 +90,9 @@ test "in every seat, a beak gets wet just if its tip is drawn inside the water" 
     water = tab.bounding_box(css(".cup-{seat / 2} .water"))
     expect ((water.y - tip.y) / scale(tab) - 0.24).abs() < 0.1
     expect ((middle(water).x - tip.x) * facing_of(seat) / scale(tab) - 42.5).abs() < 0.1
-    expect (water.width / scale(tab) - 136.0).abs() < 0.1
+
+    // The bowl is 136 wide, and has just begun to curve in at this level.
+    expect (water.width / scale(tab) - 135.8).abs() < 0.1
     tab.type(cup, "60")
     expect dunk(tab, seat) == (true, true)
     tab.type(cup, "0")
