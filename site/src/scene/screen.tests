@@ -183,3 +183,20 @@ test "the jar is drawn round its own bird, whichever way that faces" {
   expect is_inside(middle_of(tab, ".stage .{bird.lower_ascii()} .belly .glass"), jar)
   expect tab.bounding_boxes(css(".stage .pin")).count(pin => pin.overlaps(jar)) == 1
 }
+
+// A table that's paused just after Sunny's beak has gone in, with no other bird at her cup.
+fn open_at_splash() -> BrowserTab {
+  tab = open_page()
+  for button in ["Minty", "Put away", "Sunny", "Dunk"] { tab.click(button) }
+  wait(500ms)
+  tab.click("Pause")
+  tab
+}
+
+test "a splash stays on the water when its bird steps back" {
+  tab = open_at_splash()
+  tab.click("Stand back")
+  ripple = middle_of(tab, ".sunny .splash ellipse:first-child")
+  water = tab.bounding_box(css(".cup-1 .water"))
+  expect water.x < ripple.x < water.x + water.width
+}
