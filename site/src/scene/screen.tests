@@ -200,3 +200,11 @@ test "a splash stays on the water when its bird steps back" {
   water = tab.bounding_box(css(".cup-1 .water"))
   expect water.x < ripple.x < water.x + water.width
 }
+
+test "however a bird is moved, its splash stays where the beak went in" {
+  buttons = each<List<Text>>(["Stand back"], ["Move left"], ["Move right"], ["Mango", "Move right"])
+  tab = open_at_splash()
+  before = middle_of(tab, ".sunny .splash ellipse:first-child")
+  for button in buttons { tab.click(button) }
+  expect is_near(middle_of(tab, ".sunny .splash ellipse:first-child"), before)
+}
