@@ -95,7 +95,7 @@ pub fn pour(cup: seats.CupNumber, percent: Percent) { @flock.cups[cup] = Cup.fil
 fn tick() {
   @flock.tick()
   for member in @flock.members {
-    if member.diary.last_splash == @flock.now { chimes.ring(member.name) }
+    if member.diary.last_splash?.tick == @flock.now { chimes.ring(member.name) }
   }
 
   if history.is_due(@flock) {

@@ -1,5 +1,6 @@
 // What a bird has done lately, from which its rhythm is worked out.
 import ./bird { Bird }
+import ./seats { Seat }
 import ./ticks
 
 // A bow begins past one angle and ends at a smaller one, so that a bounce doesn't count twice.
@@ -14,10 +15,13 @@ const memory = 120 * ticks.per_second
 // `is_sip` says whether the beak reached the water.
 pub data Nod { tick: Int, is_by_hand: Bool, was_dry: Bool = false, is_sip: Bool = false }
 
+// When and where a beak went in. The bird may have been moved since.
+pub data Splash { tick: Int, seat: Seat }
+
 pub type Diary {
   pub readonly nods: List<Nod> = [],
   pub readonly is_bowed: Bool = false,
-  pub readonly last_splash: Int? = none,
+  pub readonly last_splash: Splash? = none,
   last_handled: Int? = none,
 }
   // A bow that's under way has a nod, for a sip to be noted on.
@@ -27,22 +31,27 @@ pub fn Diary.new() -> Diary { Diary {} }
 
 pub fn Diary.note_handling(edit self, now: Int) { @last_handled = now }
 
-pub fn Diary.note(edit self, now: Int, bird: Bird, is_in_water: Bool) {
-  claim if is_in_water { @nods.last()?.is_sip == true } else { @last_splash == old @last_splash }
+// `sipping_at` is the bird's seat if its beak is in the water.
+pub fn Diary.note(edit self, now: Int, bird: Bird, sipping_at: Seat?) {
+  claim if sipping_at is none {
+    @last_splash == old @last_splash
+  } else {
+    @nods.last()?.is_sip == true
+  }
 
   if bird.hand != :away { @note_handling(now) }
   degrees = bird.swing.degrees()
   if degrees < bow_ends { @is_bowed = false }
-  if not @is_bowed and (degrees >= bow_begins or is_in_water) {
+  if not @is_bowed and (degrees >= bow_begins or sipping_at is not none) {
     @is_bowed = true
     @nods.retain(nod => now - nod.tick < memory)
     is_by_hand = @last_handled is some(tick) and now - tick < push_lasts
     @nods.push(Nod { tick: now, is_by_hand, was_dry: bird.felt.water == 0 })
   }
 
-  if is_in_water and edit @nods.last() is some(nod) and not nod.is_sip {
+  if sipping_at is some(seat) and edit @nods.last() is some(nod) and not nod.is_sip {
     nod.is_sip = true
-    @last_splash = now
+    @last_splash = Splash { tick: now, seat }
   }
 }
 

@@ -250,6 +250,7 @@ pub fn Flock.tick(edit self) {
   claim every i, member in @members {
     if member.diary.last_splash != old @members[i].diary.last_splash {
       bird.is_drinking(member.bird, (old self).cup_for(member))
+        and member.diary.last_splash?.seat == member.seat
     }
   }
 
@@ -292,7 +293,7 @@ fn Flock.tick_member(edit self, name: Name) {
 
   // The bird's own gulp may have left the water below its beak, and that still counts as a sip.
   is_in_water = cup_before.is_reached(member.bird.pose(), member.bird.stance)
-  member.diary.note(@now, member.bird, is_in_water)
+  member.diary.note(@now, member.bird, if is_in_water { member.seat } else { none })
   if member.seat is some(seat) { @cups[seats.cup_of(seat)] = cup }
   if edit @jar is some(jar) and jar.over == name {
     jar.humidity += member.bird.evaporation(air) * ticks.length / jar_capacity

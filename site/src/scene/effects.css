@@ -14,5 +14,6 @@
   to { opacity: 0; translate: 0 -30px }
 }
 
+.splash { pointer-events: none }
 .splash ellipse { fill: none; stroke: #fff; stroke-width: 1.6 }
 .splash circle { fill: #d3f4ff }

@@ -35,12 +35,20 @@ pub view Sitter(member: Member, seat: Seat) {
       />
       <Handle name={@name} part={:belly} outline="M -85 15 H 44 V 104 H -85 Z"/>
     </Flamingo>
-    if member.diary.last_splash is some(tick) {
-      <Splash seconds={ticks.to_seconds(play.flock.now - tick)} cup={play.flock.cup_for(member)}/>
-    }
     <Vapor bird={@bird} rate={@bird.evaporation(play.flock.air_around(member))}/>
     <Handle name={@name} part={:pivot} outline="M -24 -22 h 48 v 42 h -48 Z"/>
   </g>
+  if member.diary.last_splash is some(splash) {
+    <g
+      class={@name.name}
+      transform="translate({seats.feet_x(splash.seat, :close)} {pivot_y}) scale({seats.facing(splash.seat)} 1)"
+    >
+      <Splash
+        seconds={ticks.to_seconds(play.flock.now - splash.tick)}
+        cup={play.flock.cups[seats.cup_of(splash.seat)]}
+      />
+    </g>
+  }
   if needs_coaching(member) { <Coach x={@x} facing={seats.facing(seat)}/> }
 }
 
