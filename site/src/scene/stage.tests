@@ -163,3 +163,13 @@ test "at every level, the water's edge and both ends of its surface lie along th
     }
   }
 }
+
+test "vapor follows a head down when the pivot is slid up" {
+  tab = open_page()
+  tab.click("Pause")
+  tab.click("Rosa")
+  before = numbers_at(tab, ".stage .rosa .vapor", "transform")
+  tab.type("Pivot", "5")
+  after = numbers_at(tab, ".stage .rosa .vapor", "transform")
+  expect ((after[0] - before[0]).hypot(after[1] - before[1]) - 10.0).abs() < 0.15
+}
