@@ -173,3 +173,20 @@ test "vapor follows a head down when the pivot is slid up" {
   after = numbers_at(tab, ".stage .rosa .vapor", "transform")
   expect ((after[0] - before[0]).hypot(after[1] - before[1]) - 10.0).abs() < 0.15
 }
+
+test "vapor rises from the middle of a head, at every notch and through a whole nod" {
+  tab = open_page()
+  tab.click("Rosa")
+  tab.click("Dunk")
+  for notch in -5..=5 {
+    tab.type("Pivot", "{notch}")
+    wait(200ms)
+    [degrees, _, drop] = numbers_at(tab, ".stage .rosa .body", "transform") else panic("no body")
+    [x, y, _] = numbers_at(tab, ".stage .rosa .body > g:has(> .hollow):not(.belly)", "transform")
+      else panic("no head")
+    (sin, cos) = (degrees.to_radians().sin(), degrees.to_radians().cos())
+    vapor = numbers_at(tab, ".stage .rosa .vapor", "transform")
+    expect (vapor[0] - (x * cos - (y + drop) * sin)).abs() < 0.1
+    expect (vapor[1] - (x * sin + (y + drop) * cos)).abs() < 0.1
+  }
+}
