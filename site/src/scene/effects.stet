@@ -7,7 +7,7 @@ import ../rules/water { Cup }
 pub view Vapor(bird: Bird, rate: F64) {
   if rate == 0.0 { return }
 
-  (ahead, up) = (F64(head_center.ahead), F64(head_center.up))
+  (ahead, up) = (F64(head_center.ahead), F64(head_center.up - bird.pivot * shape.notch_length))
   angle = bird.swing.tilt.to_radians()
   x = ahead * angle.cos() + up * angle.sin()
   y = ahead * angle.sin() - up * angle.cos()
