@@ -83,3 +83,22 @@ test "with a covered bird selected, only the pause key ends a pause" {
   tab.press(command.keys)
   expect tab.is_visible("Pause") == (command.id == :pause)
 }
+
+test "the keyboard can hold a head short of the water, lean it back and let it go" {
+  tab = open_page()
+  for _ in 0..9 { tab.press(".") }
+  wait(2s)
+  expect 48.0 < tilt(tab, "sunny") < 49.0 and wetness(tab, "sunny") == "0% wet"
+  for _ in 0..20 { tab.press(",") }
+  wait(2s)
+  expect -35.0 < tilt(tab, "sunny") < -34.0 and mood(tab, "sunny") == "In your hand"
+  tab.press("l")
+  expect mood(tab, "sunny") == "Dry, and needs a dunk"
+}
+
+test "the keyboard can put the fan between two birds" {
+  tab = open_page()
+  tab.press("b")
+  tab.type("Fan position", "855")
+  expect tab.attribute(css(".fan.on"), "transform") == "translate(855 56)"
+}
