@@ -193,3 +193,36 @@ test "a finger keeps its grip as it drags, though it has no buttons" {
   wait(1s)
   expect 47.0 < tilt(tab, "sunny") < 49.0
 }
+
+// A drag, and the keys that do the same from a control.
+data Ways { from: (F64, F64), to: (F64, F64), control: Text, key: Text, presses: Int = 1 }
+
+// A new kind of handle doesn't compile until it has a row here.
+table ways_to_work(handle: Handle) -> Ways {
+  :bird(_, :head)  => Ways { from: (705.0, 195.0), to: (807.0, 215.0), control: "Sunny", key: ".", presses: 9 }
+  :bird(_, :belly) => Ways { from: (700.0, 375.0), to: (700.0, 380.0), control: "Sunny", key: "w" }
+  :bird(_, :pivot) => Ways { from: (705.0, 315.0), to: (705.0, 303.0), control: "Pivot", key: "right" }
+  :bird(_, :legs)  => Ways { from: (715.0, 480.0), to: (660.0, 480.0), control: "Stand back", key: "enter" }
+  :fan             => Ways { from: (855.0, 56.0), to: (875.0, 56.0), control: "Fan position", key: "right", presses: 4 }
+}
+
+fn state_of(tab: BrowserTab) -> (Text, F64, F64, Text, Text?) {
+  fan = tab.attribute(css(".fan"), "transform")
+  (mood(tab, "sunny"), tilt(tab, "sunny").floor(), feet_x(tab, "sunny"), tab.value("Pivot"), fan)
+}
+
+test "whatever a drag does, the keyboard can do too" {
+  set_time_limit(120s)
+  ways = ways_to_work(each(Part.all.map(part => Handle.bird(:sunny, part)) + [Handle.fan]))
+  tab = open_page()
+  untouched = state_of(tab)
+  grab(tab, ways.from.0, ways.from.1)
+  point(tab, ways.to.0, ways.to.1)
+  wait(1s)
+  dragged = state_of(tab)
+  tab.pointer_up()
+  tab.reload()
+  for _ in 0..ways.presses { tab.press_in(ways.control, ways.key) }
+  wait(1s)
+  expect state_of(tab) == dragged and dragged != untouched
+}
