@@ -7,6 +7,7 @@ rhythm or slowly stops, and nine field notes give you things to try.
 | To | In the picture | Key |
 |-|-|-|
 | Wet a beak | Drag the head into the cup | D |
+| Hold it at a tilt | Drag its head | `.` and `,`, then L to let go |
 | Flick a bird | Click its head | F |
 | Warm it | Hold its belly | W |
 | Slide its pivot | Drag the brass pin up or down | |
@@ -15,8 +16,8 @@ rhythm or slowly stops, and nine field notes give you things to try.
 | Cover it | Press Jar, and click the jar to lift it | J |
 | Fill a cup | Click it | |
 
-Each of these has a button or a slider too. You can also change the room's humidity, slow time down or
-speed it up, and turn on a chime for each sip. The browser keeps your field notes, but not the table.
+All but the hold have a button or a slider too. You can also change the room's humidity, slow time down
+or speed it up, and turn on a chime for each sip. The browser keeps your field notes, but not the table.
 
 It's a web page of HTML and SVG, written in Stet. Stet's pages are experimental, and this one has been
 tried only in Chromium. It needs Node 22.15 or later to run or test.

@@ -4,7 +4,6 @@ import browser
 import ./play
 import ./rules/flock { Name, fan_margin }
 import ./rules/seats
-import ./rules/shape
 import ./scene/frame
 
 // A press that wanders no further than this is a tap.
@@ -41,7 +40,7 @@ pub fn press(event: PointerEvent) {
   if event.button != 0 or @grips.any((_, grip) => grip.handle == handle) { return }
   @grips[event.id] = Grip { handle, start: spot_of(event), start_value: value_of(handle) }
   match handle {
-    :bird(name, :head) => hold_head(name, value_of(handle))
+    :bird(name, :head) => play.hold_head(name, value_of(handle))
     :bird(name, :belly) => play.touch(name, :warm(true))
     :bird(name, _) => play.select(name)
     :fan => {}
@@ -91,7 +90,7 @@ fn drag_bird(name: Name, part: Part, grip: Grip, spot: Spot) {
   match part {
     :head => {
       turn = bearing(name, seat, spot) - bearing(name, seat, grip.start)
-      hold_head(name, grip.start_value + turn)
+      play.hold_head(name, grip.start_value + turn)
     }
     :pivot => {
       notch = grip.start_value + (grip.start.y - spot.y) / drag_per_notch
@@ -110,10 +109,6 @@ fn bearing(name: Name, seat: seats.Seat, spot: Spot) -> F64 {
   feet_x = seats.feet_x(seat, play.flock.member(name).bird.stance)
   ahead = (spot.x - F64(feet_x)) * F64(seats.facing(seat))
   ahead.atan2(F64(frame.pivot_y) - spot.y).to_degrees()
-}
-
-fn hold_head(name: Name, tilt: F64) {
-  play.touch(name, :hold(tilt.to_int_clamped(shape.furthest_back, shape.furthest_forward)))
 }
 
 pub fn lift(event: PointerEvent) {

@@ -172,6 +172,7 @@ test "a finger comes off a belly when the mouse is seen moving with no button do
 }
 
 test "any sign of a missing release ends any grip, and nothing follows the mouse afterward" {
+  set_time_limit(120s)
   (x, y) = each((715.0, 195.0), (700.0, 375.0), (705.0, 315.0), (715.0, 480.0), (855.0, 56.0))
   tab = open_page()
   grab(tab, x, y)

@@ -3,11 +3,25 @@ import widgets/shortcuts { Command }
 import ./clock
 import ./play
 
-pub type Shortcut = dunk | flick | warm | fan | jar | previous | next | pause
+pub type Shortcut =
+  | dunk
+  | flick
+  | tip_forward
+  | tip_back
+  | let_go
+  | warm
+  | fan
+  | jar
+  | previous
+  | next
+  | pause
 
 pub const commands: List<Command<Shortcut>> = [
   Command { id: :dunk, label: "Dunk", keys: "d" },
   Command { id: :flick, label: "Flick", keys: "f" },
+  Command { id: :tip_forward, label: "Hold the head further forward", keys: "." },
+  Command { id: :tip_back, label: "Hold the head further back", keys: "," },
+  Command { id: :let_go, label: "Let go of the head", keys: "l" },
   Command { id: :warm, label: "Warm, or stop warming", keys: "w" },
   Command { id: :fan, label: "Bring the fan, or stop it", keys: "b" },
   Command { id: :jar, label: "Lower or lift the jar", keys: "j" },
@@ -15,6 +29,8 @@ pub const commands: List<Command<Shortcut>> = [
   Command { id: :next, label: "Select the bird to the right", keys: "]" },
   Command { id: :pause, label: "Pause or play", keys: "p" },
 ]
+
+const degrees_per_press = 5.0
 
 var listener = shortcuts.Listener()
 
@@ -27,6 +43,9 @@ pub fn press(event: KeyEvent) {
     (_, none) => {}
     (:dunk, some(name)) => play.touch(name, :dunk)
     (:flick, some(name)) => play.touch(name, :flick)
+    (:tip_forward, some(name)) => play.tip_further(name, degrees_per_press)
+    (:tip_back, some(name)) => play.tip_further(name, -degrees_per_press)
+    (:let_go, some(name)) => play.touch(name, :let_go)
     (:warm, some(name)) => play.toggle_warmth(name)
     (:fan, some(name)) => play.toggle_fan_over(name)
     (:jar, some(name)) => play.toggle_jar(name)

@@ -6,6 +6,7 @@ import ./rules/flock { Fan, FanSpot, Name, Touch }
 import ./rules/history
 import ./rules/opening { Opening }
 import ./rules/seats
+import ./rules/shape
 import ./rules/water { Cup, Percent }
 
 var first = Opening()
@@ -66,6 +67,16 @@ pub fn touch(name: Name, how: Touch) {
   if how is :dunk | :flick | :hold(_) | :warm(true) and not @flock.is_covered(name) {
     clock.resume()
   }
+}
+
+pub fn hold_head(name: Name, tilt: F64) {
+  touch(name, :hold(tilt.to_int_clamped(shape.furthest_back, shape.furthest_forward)))
+}
+
+pub fn tip_further(name: Name, degrees: F64) {
+  bird = @flock.member(name).bird
+  tilt = if bird.hand is :holding(held) { F64(held) } else { bird.swing.tilt.round() }
+  hold_head(name, tilt + degrees)
 }
 
 pub fn toggle_warmth(name: Name) { touch(name, :warm(not @flock.member(name).bird.is_warmed)) }

@@ -1,7 +1,7 @@
 section {
   display: grid;
-  grid-template-columns: repeat(4, minmax(0, 1fr));
-  gap: 0.4rem 2rem;
+  grid-template-columns: repeat(5, minmax(0, 1fr));
+  gap: 0.4rem 1.25rem;
   margin: 0.5rem var(--margin) 0;
   padding: 0.55rem 0.9rem;
   border: 1px solid var(--rule);

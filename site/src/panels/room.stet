@@ -1,5 +1,6 @@
-// The air of the room, and the water in each cup.
+// The air of the room, the fan's place on its rail, and the water in each cup.
 import ../play
+import ../rules/flock { fan_margin }
 import ../rules/seats { CupNumber }
 
 pub view Room() {
@@ -18,6 +19,19 @@ pub view Room() {
       <span class="amount">"{play.flock.humidity}%"</span>
     </div>
     for number in 0..seats.cup_count { <CupLevel number={number}/> }
+    <div>
+      <label class="slider">
+        "Fan position"
+        <input
+          type="range"
+          min={fan_margin}
+          max={seats.table_length - fan_margin}
+          step="5"
+          value={play.flock.fan.x}
+          on.input={play.slide_fan(value)}
+        />
+      </label>
+    </div>
   </section>
 }
 
