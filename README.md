@@ -41,8 +41,10 @@ tried only in Chromium. It needs Node 22.15 or later to run or test.
 These are proved too:
 
 - All that a bird drinks comes out of the cup at its seat, and time lowers a cup only while the beak of
-  one of its birds is in it. It always does then, unless that beak is already soaked.
-- A nod that wets a beak is noted as a sip, and no splash is noted unless the beak is in the water.
+  one of its birds is in it. It always does then, unless that beak is already soaked. A tick takes at most
+  12 of a cup's 48,000 units for each bird that's seated at it, and no touch on a bird changes a cup.
+- A nod that wets a beak is noted as a sip. No sip or splash is noted unless the beak is in the water, and
+  a splash is noted at that bird's seat.
 - Nothing you do to a bird moves its liquid or wets it directly, or changes any other bird, except to
   trade seats with it.
 - No touch, on any bird, changes the one that's under the jar.
@@ -66,8 +68,11 @@ or a cup's shape has to be made there too.
 - That the drawing agrees with the model. In Chromium, the beak's tip is measured against the water in all
   six seats, and the neck's end against its pool for a bird that faces each way.
 - That liquid does climb and drain as time passes, and how fast it moves and felt soaks and dries.
-- The swing, the temperatures, the fan and the jar's air, and so whether a bird finds a rhythm.
-- The cards, the charts, the field notes, the keys and the phone's layout.
+- That a cup loses no more water than the felt takes up.
+- The swing, the temperatures, the fan and the jar's air, and so whether a bird finds a rhythm. That
+  includes that no head freezes, and that a bow that the player caused isn't counted as the bird's own.
+- The cards, the charts, the field notes, the keys and the phone's layout. Each drag has a way to do the
+  same by keyboard.
 - The gestures, including that every grip ends when the window loses the focus, or when a press or a
   move shows that its release went missing.
 - That each sip asks for its bird's chime once, and only while the chimes are on.

@@ -74,14 +74,16 @@ pub spec fn is_drinking(bird: Bird, cup: Cup) -> Bool {
 pub spec fn keeps_rules(before: Bird, after: Bird, cup: Cup) -> Bool {
   has_drained = after.liquid.neck < before.liquid.neck or after.liquid.head < before.liquid.head
   is_wetter = after.felt.water > before.felt.water
-  (not has_drained or liquid.is_end_out_of_pool(before.liquid, after.pose()))
+  is_uncovered = liquid.is_end_out_of_pool(before.liquid, after.pose())
+  (not has_drained or is_uncovered)
+    and (not is_uncovered or after.liquid.belly >= before.liquid.belly)
     and (not is_wetter or is_drinking(after, cup))
 }
 
 pub fn Bird.tick(edit self, edit cup: Cup, air: Air) {
   claim keeps_rules(old self, self, old cup)
   claim @pivot == old @pivot and @stance == old @stance
-  claim cup.water <= old cup.water
+  claim old cup.water - 12 <= cup.water <= old cup.water
   claim @felt.water - old @felt.water <= old cup.water - cup.water
 
   // A cup loses water only to a beak that's in it, and such a beak drinks unless it's soaked.
@@ -89,9 +91,6 @@ pub fn Bird.tick(edit self, edit cup: Cup, air: Air) {
   claim if is_drinking(self, old cup) and old @felt.water < water.felt_capacity {
     cup.water < old cup.water and @felt.water > 0
   }
-
-  // Nothing climbs a neck that's out of the pool.
-  claim if liquid.is_end_out_of_pool(old @liquid, @pose()) { @liquid.belly >= old @liquid.belly }
 
   @move()
   evaporation = @evaporation(air)

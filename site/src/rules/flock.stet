@@ -150,6 +150,9 @@ pub fn Flock.touch(edit self, name: Name, touch: Touch) {
   // The jar and its air stay as they are, unless it's put over another bird.
   claim touch == :cover or identical(@jar, old @jar)
 
+  // No touch adds to a cup or spills it.
+  claim @cups == old @cups
+
   // No other bird changes, except that the one whose seat is taken gets this one's.
   claim every i in 0..bird_count {
     i == Int(name)
@@ -226,6 +229,10 @@ spec fn gain_at(cup: Int, before: Member, after: Member) -> Int {
   }
 }
 
+spec fn gulp_at(cup: Int, member: Member) -> Int {
+  if member.seat is some(seat) and seat / 2 == cup { 12 } else { 0 }
+}
+
 spec fn is_drinking_from(number: Int, cup: Cup, member: Member) -> Bool {
   member.seat is some(seat) and seat / 2 == number and bird.is_drinking(member.bird, cup)
 }
@@ -254,6 +261,14 @@ pub fn Flock.tick(edit self) {
     }
   }
 
+  // Nor is a nod noted as a sip until its beak is in the water.
+  claim every i, member in @members {
+    if member.diary.nods.last()?.is_sip == true
+        and member.diary.nods != old @members[i].diary.nods {
+      bird.is_drinking(member.bird, (old self).cup_for(member))
+    }
+  }
+
   // All that the birds drink comes out of their own cups.
   claim every cup in 0..cup_count {
     old @cups[cup].water - @cups[cup].water
@@ -264,6 +279,12 @@ pub fn Flock.tick(edit self) {
   claim every cup in 0..cup_count {
     @cups[cup] == old @cups[cup]
       or any member in @members { is_drinking_from(cup, old @cups[cup], member) }
+  }
+
+  // Even then, it loses no more than a gulp for each bird that's seated at it.
+  claim every cup in 0..cup_count {
+    old @cups[cup].water - @cups[cup].water
+      <= range_list(0, bird_count).sum(i => gulp_at(cup, old @members[i]))
   }
 
   // Time does pass, and no thirsty beak is left in the water without its cup going down.
