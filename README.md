@@ -60,8 +60,9 @@ They're about the model in site/src/rules, and not about what's drawn, or which 
 The model rounds a bird's tilt toward upright, to a whole degree, so a bird is drawn up to a degree further
 over than the rules take it to be. At that whole degree, it's proved that the beak's tip, the neck's end
 and the belly's middle are each placed within 0.1 of where real trigonometry puts them, across and up.
-The picture is 1710 wide. The claims have their own copies of the measurements, so a change to a bird's
-or a cup's shape has to be made there too.
+So a beak or a neck's end can count as across a surface while it's drawn short of it by about that much,
+in a picture that's 1710 wide. The claims have their own copies of the measurements, so a change to a
+bird's or a cup's shape has to be made there too.
 
 ### What's only tested
 
@@ -77,8 +78,8 @@ or a cup's shape has to be made there too.
   move shows that its release went missing.
 - That each sip asks for its bird's chime once, and only while the chimes are on.
 
-Nothing checks that the browser really sounds a chime, only that trying doesn't break the page. Nor is it
-checked that a long press opens no menu.
+No test checks that the browser really sounds a chime, only that trying doesn't break the page. If a
+browser suspends the sound, the page doesn't resume it. Nor is it checked that a long press opens no menu.
 Indexes, sums and ranges that the compiler can't prove safe are checked as the page runs.
 
 ## Choices that the brief left open
