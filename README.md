@@ -72,6 +72,8 @@ bird's or a cup's shape has to be made there too.
 - That a cup loses no more water than the felt takes up.
 - The swing, the temperatures, the fan and the jar's air, and so whether a bird finds a rhythm. That
   includes that no head freezes, and that a bow that the player caused isn't counted as the bird's own.
+- That a bird whose pivot is 3 down or higher gets up from every bow, to under 45°, whatever the humidity,
+  the fan and the finger, and that each of its trips to the water is one sip.
 - The cards, the charts, the field notes, the keys and the phone's layout. Each drag has a way to do the
   same by keyboard.
 - The gestures, including that every grip ends when the window loses the focus, or when a press or a
@@ -86,6 +88,8 @@ Indexes, sums and ranges that the compiler can't prove safe are checked as the p
 
 - Rule 2 is kept strictly. In a real toy the column sinks as the head warms up. Here it stays where it
   stopped until the bird is tipped.
+- No liquid climbs while a bird swings up from a bow by itself, until it's under 45°. So a strong chill
+  quickens a bird, and can't tip it back into the cup.
 - There's no dropper, because of rule 3. Dunk only pushes the head down, so it can miss.
 - The jar covers one bird and its side of the cup. That bird can still drink, so damp air is what
   stops it.

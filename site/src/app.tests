@@ -124,13 +124,13 @@ test "the same seconds on the table take a quarter as long at 4×, and four time
   tab.click(speed)
   tab.click("Dunk")
   wait(time)
-  expect 130.0 < units(tab, "sunny")[1] < 160.0
+  expect 131.0 < units(tab, "sunny")[1] < 161.0
 }
 
 test "a tab that was hidden picks up where it left off" {
   tab = open_page()
   tab.click("Dunk")
-  wait(1s)
+  wait(2s)  // She's up from the dunk by now, and her neck is filling.
   neck = units(tab, "sunny")[1]
   tab.hide()
   wait(1m)

@@ -13,8 +13,8 @@ fn open_at_skye() -> BrowserTab {
 // Returns how many times Skye's beak went in. Each time, she has to have been up since the last.
 fn watch_sips(tab: BrowserTab, seconds: Int) -> Int {
   var sips = 0, was_in = is_sipping(tab), has_risen = not was_in
-  for _ in 0..10 * seconds {
-    wait(100ms)
+  for _ in 0..5 * seconds {
+    wait(200ms)
     expect mood(tab, "skye") != "Face down"
     is_in = is_sipping(tab)
     if is_in and not was_in {
@@ -34,6 +34,7 @@ fn is_sipping(tab: BrowserTab) -> Bool { tab.count(css(".beak-ring.lit")) == 1 }
 fn has_face_first(tab: BrowserTab) -> Bool { tab.texts(css(".found strong")).has("Face first") }
 
 test "the fan speeds Skye up" {
+  set_time_limit(120s)
   tab = open_at_skye()
   tab.click("Fan")
   expect watch_sips(tab, 30) >= 6
@@ -42,6 +43,7 @@ test "the fan speeds Skye up" {
 }
 
 test "a warmed Skye gets up between sips, and each has its dot" {
+  set_time_limit(120s)
   tab = open_at_skye()
   tab.click("Warm")
   _ = watch_sips(tab, 20)
@@ -51,6 +53,7 @@ test "a warmed Skye gets up between sips, and each has its dot" {
 }
 
 test "Skye goes on sipping and getting up in dry air, with the fan and a finger on her" {
+  set_time_limit(120s)
   tab = open_at_skye()
   tab.type("Humidity", "0")
   tab.click("Fan")

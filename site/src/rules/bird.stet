@@ -117,6 +117,10 @@ fn Bird.flow_rate(self) -> F64 {
   clearance = F64(@liquid.clearance(@pose())) / F64(shape.fine)
   if clearance > 0.0 { return 260.0 + 45.0 * clearance }
 
+  // Swinging up out of a bow flings the liquid toward the belly. If it could climb then, a strong
+  // chill would tip the bird back into the cup before it was up.
+  if @hand == :away and @swing.is_leaving_bow() { return 0.0 }
+
   // The gap in temperature has to hold up the column, which gets easier as the bird leans.
   height = F64(@liquid.neck) + 0.25 * F64(@liquid.head)
   burden = height / liquid.units_per_degree * @swing.tilt.to_radians().cos()

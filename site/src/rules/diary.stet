@@ -1,11 +1,11 @@
 // What a bird has done lately, from which its rhythm is worked out.
 import ./bird { Bird }
 import ./seats { Seat }
+import ./swing { bow_ends }
 import ./ticks
 
 // A bow begins past one angle and ends at a smaller one, so that a bounce doesn't count twice.
 const bow_begins = 62
-const bow_ends = 45
 
 // A bird that's flicked or thrown swings on, so a bow that begins this soon after isn't its own.
 const push_lasts = 2 * ticks.per_second

@@ -8,6 +8,9 @@ const friction = 1.45
 const bounce = 0.15
 const top_speed = 400.0
 
+// A bird is up from a bow once it leans less than this.
+pub const bow_ends = 45
+
 const back_stop = F64(shape.furthest_back)
 const front_stop = F64(shape.furthest_forward)
 
@@ -20,6 +23,8 @@ pub fn Swing.degrees(self) -> Degrees {
 
   @tilt.trunc().to_int_clamped(shape.furthest_back, shape.furthest_forward)
 }
+
+pub fn Swing.is_leaving_bow(self) -> Bool { @speed < 0.0 and @degrees() >= bow_ends }
 
 // This is -1 for an empty neck on the middle notch, and rises as the weight moves above the pivot.
 fn top_weight(liquid: Liquid, pivot: Pivot) -> F64 {
