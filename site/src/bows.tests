@@ -78,3 +78,18 @@ test "the four birds that are nodding when the page opens keep their paces" {
   expect text_at(tab, ".mood")
     == "Sips every 7.1 s | Sips every 6.2 s | Dry, and needs a dunk | Sips every 8.0 s | Sips every 5.8 s"
 }
+
+test "a bird isn't called face down once its pivot is slid back up, or while it's getting up" {
+  tab = open_at_skye()
+  tab.type("Pivot", "-4")
+  wait(15s)
+  tab.type("Pivot", "-3")
+  expect mood(tab, "skye") != "Face down"
+
+  // She's far enough up by now to go on rising with the pivot back down.
+  wait(500ms)
+  tab.type("Pivot", "-4")
+  expect mood(tab, "skye") != "Face down"
+  wait(1s)
+  expect tilt(tab, "skye") < 45.0
+}
