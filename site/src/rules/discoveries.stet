@@ -58,6 +58,10 @@ pub table lesson(discovery: Discovery) -> Str {
 }
 
 pub fn is_showing(discovery: Discovery, flock: Flock) -> Bool {
+  claim if result and discovery == :face_first {
+    any member in flock.members { mood.is_lying_down(member.bird) }
+  }
+
   if discovery == :whole_flock {
     return flock.members.all(it => mood.of(flock, it) is :steady(_))
   }

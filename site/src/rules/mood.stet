@@ -1,5 +1,5 @@
 // How a bird is getting on, and if it's stopping, why.
-import ./bird { Air }
+import ./bird { Air, Bird }
 import ./flock { Flock, Member }
 import ./shape { Pivot, Pose }
 import ./warmth
@@ -31,7 +31,14 @@ pub type Mood =
   | steady(seconds: F64)
   | starting
 
+// A bird that's lying as far over as it can go, with no hand on it and its pivot 4 or 5 down.
+pub spec fn is_lying_down(bird: Bird) -> Bool {
+  bird.pivot <= -4 and bird.swing.tilt >= 80.0 and bird.hand == :away
+}
+
 pub fn of(flock: Flock, member: Member) -> Mood {
+  claim if result == :face_down { is_lying_down(member.bird) }
+
   bird = member.bird
   is_wet = bird.felt.water > 0
   is_covered = flock.is_covered(member.name)
