@@ -45,6 +45,8 @@ These are proved too:
   12 of a cup's 48,000 units for each bird that's seated at it, and no touch on a bird changes a cup.
 - A nod that wets a beak is noted as a sip. No sip or splash is noted unless the beak is in the water, and
   a splash is noted at that bird's seat.
+- "Face down" and "Face first" are given only for a bird that's as far over as it can go, with its pivot
+  4 or 5 down and no hand on it. That they are given then, after four seconds, is only tested.
 - Nothing you do to a bird moves its liquid or wets it directly, or changes any other bird, except to
   trade seats with it.
 - No touch, on any bird, changes the one that's under the jar.

@@ -7,6 +7,9 @@ import ./warmth
 // With the pivot in this notch or a higher one, even a full head won't tip a bird.
 const too_high = 4
 
+// With the pivot in this notch or a lower one, even a drained bird can't get up from a full bow.
+const too_low = -4
+
 // How many degrees colder than the room a head has to be able to get, for its bird to keep tipping.
 // These were measured from the simulation, and a test holds them to it.
 fn chill_to_tip(pivot: Pivot) -> F64 {
@@ -44,9 +47,10 @@ pub fn of(flock: Flock, member: Member) -> Mood {
   is_covered = flock.is_covered(member.name)
   can_chill = is_dry_enough(flock.air_around(member), bird.pivot)
   full_bow = Pose { degrees: shape.furthest_forward, pivot: bird.pivot }
+  is_stuck = bird.pivot <= too_low and bird.pose() == full_bow
 
   if bird.hand != :away { return :in_hand }
-  if member.diary.seconds_down(flock.now) > longest_sip_seconds { return :face_down }
+  if is_stuck and member.diary.seconds_down(flock.now) > longest_sip_seconds { return :face_down }
   if bird.pivot >= too_high { return :too_steady }
   if bird.is_warmed { return :warmed }
   if is_wet and not can_chill { return :stifled(is_by_jar: is_covered) }
