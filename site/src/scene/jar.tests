@@ -125,3 +125,43 @@ test "the jar misses the cup when its bird stands back, whichever way that faces
   wait(1s)
   expect not cuts_cup(tab, 1)
 }
+
+// Whether a bird's eye, pivot, belly and foot are each under the jar's glass.
+fn parts_under_glass(tab: BrowserTab, bird: Str) -> List<Bool> {
+  glass = outline(tab, "g:has(> .jar)", ".jar > path:first-of-type")
+  [".eye", ".pin", ".belly .glass", ".foot"].map(part => {
+    box = box_of(tab, ".stage .{bird.lower_ascii()} {part}")
+    is_inside(Spot { x: box.x + box.width / 2.0, y: box.y + box.height / 2.0 }, glass)
+  })
+}
+
+test "in every place and on any screen, the whole jar shows, over one bird and clear of the cup" {
+  set_time_limit(120s)
+  (width, is_back) = (each(390, 1280, 1900), each(false, true))
+  birds: List<Text> = ["Rosa", "Mango", "Sunny", "Minty", "Skye", "Violet"]
+  tab = open_page()
+  tab.click("Set out Violet in seat 6")
+  tab.resize(width, 800)
+  for seat, bird in birds {
+    neighbor = birds[seat ^ 1]
+    if width == 390 {
+      tab.click("See the {["left", "middle", "right"][seat / 2]} cup")
+    }
+
+    // In a full bow, the two heads are as near to each other as they get.
+    for button in [neighbor, "Dunk", bird, "Dunk"] { tab.click(button) }
+    if is_back { tab.click("Stand back") }
+    wait(800ms)
+    tab.click("Pause")
+    tab.click("Jar")
+    wait(1s)
+    expect not cuts_cup(tab, seat / 2)
+    expect parts_under_glass(tab, bird) == [true, true, true, true]
+    expect parts_under_glass(tab, neighbor) == [false, false, false, false]
+
+    (jar, stage) = (tab.bounding_box(css(".jar")), tab.bounding_box(css(".stage")))
+    expect stage.x < jar.x and jar.x + jar.width < stage.x + stage.width
+    tab.click("Jar")
+    if is_back { tab.click("Stand back") }
+  }
+}
