@@ -93,8 +93,8 @@ Indexes, sums and ranges that the compiler can't prove safe are checked as the p
 - No liquid climbs while a bird swings up from a bow by itself, until it's under 45°. So a strong chill
   quickens a bird, and can't tip it back into the cup.
 - There's no dropper, because of rule 3. Dunk only pushes the head down, so it can miss.
-- The jar covers one bird and its side of the cup. That bird can still drink, so damp air is what
-  stops it.
+- The jar covers one bird, and has an opening that fits round the near side of the cup. That bird can
+  still drink, so damp air is what stops it.
 - A bow that begins within two seconds of a touch on the head is the player's, and counts toward no
   rhythm.
 - A bird stands either close to its cup or a step back. One that's put away goes on drying in the box.

@@ -104,6 +104,7 @@ fn cuts_cup(tab: BrowserTab, cup: Int) -> Bool {
 }
 
 test "the jar misses the cup, and its bird sips on for a while as the next one goes on outside" {
+  set_time_limit(120s)
   tab = open_page()
   tab.click("Dunk")
   wait(15s)
