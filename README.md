@@ -76,6 +76,8 @@ bird's or a cup's shape has to be made there too.
   includes that no head freezes, and that a bow that the player caused isn't counted as the bird's own.
 - That a bird whose pivot is 3 down or higher gets up from every bow, to under 45°, whatever the humidity,
   the fan and the finger, and that each of its trips to the water is one sip.
+- The jar's shape. In Chromium, in all six seats and both stances, on a phone and on wider screens, it's
+  clear of the cup, wholly in sight, and over its own bird but not the one across the cup.
 - The cards, the charts, the field notes, the keys and the phone's layout. Each drag has a way to do the
   same by keyboard.
 - The gestures, including that every grip ends when the window loses the focus, or when a press or a
@@ -94,7 +96,8 @@ Indexes, sums and ranges that the compiler can't prove safe are checked as the p
   quickens a bird, and can't tip it back into the cup.
 - There's no dropper, because of rule 3. Dunk only pushes the head down, so it can miss.
 - The jar covers one bird, and has an opening that fits round the near side of the cup. That bird can
-  still drink, so damp air is what stops it.
+  still drink, so damp air is what stops it. Two birds that stand back to back, both a step from
+  their cups, swing their tails through each other, and through the wall of a jar over either.
 - A bow that begins within two seconds of a touch on the head is the player's, and counts toward no
   rhythm.
 - A bird stands either close to its cup or a step back. One that's put away goes on drying in the box.

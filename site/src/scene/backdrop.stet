@@ -5,14 +5,17 @@ import ./frame { height, table_y, width }
 const horizon = 345
 const sill = 452
 
+// The table goes on past both ends of the picture, so that a jar there has it to stand on.
+const overhang = 50
+
 pub view Backdrop() {
   <svg width={width} height={height} aria-hidden="true">
     <Sky/>
     <Lagoon/>
     <Wall/>
-    <rect y={sill + 22} width={width} height={height - sill - 22} fill="url(#tabletop)"/>
-    <path class="table-edge" d="M 0 {sill + 22} H {width} M 0 {table_y + 32} H {width}"/>
   </svg>
+  <rect x={-overhang} y={sill + 22} width={width + 2 * overhang} height={height - sill - 22} fill="url(#tabletop)"/>
+  <path class="table-edge" d="M {-overhang} {sill + 22} H {width + overhang} M {-overhang} {table_y + 32} H {width + overhang}"/>
 }
 
 view Sky() {

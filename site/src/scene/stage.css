@@ -1,5 +1,5 @@
-/* A bird at either end swings its tail a little way out of the picture. */
-.stage { padding-inline: var(--margin); overflow: clip }
+/* A bird that stands back at either end has its tail, and any jar, a little way out of the picture. */
+.stage { padding-inline: max(var(--margin), 1.8%); overflow: clip }
 
 svg {
   display: block;
@@ -16,9 +16,18 @@ nav { display: none }
 
 @media (width < 40rem) {
   .stage { padding: 0 }
-  svg { width: 300%; max-width: none; transition: translate 0.35s }
-  .at-cup-1 svg { translate: -33.333% }
-  .at-cup-2 svg { translate: -66.667% }
+
+  svg {
+    width: 300%;
+    max-width: none;
+    translate: calc(var(--pan, 0%) + var(--lean, 0%));
+    transition: translate 0.35s;
+  }
+
+  .at-cup-1 svg { --pan: -33.333% }
+  .at-cup-2 svg { --pan: -66.667% }
+  .lean-left svg { --lean: 1.9% }
+  .lean-right svg { --lean: -1.9% }
 
   nav {
     display: grid;

@@ -12,7 +12,7 @@ import ./paints { Paints }
 import ./sitter { Sitter }
 
 pub view Stage() {
-  <div class="stage at-cup-{camera.cup}">
+  <div class="stage at-cup-{camera.cup} lean-{camera.lean.name}">
     <svg
       viewBox="0 0 {frame.width} {frame.height}"
       role="img"
