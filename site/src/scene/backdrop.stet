@@ -14,8 +14,17 @@ pub view Backdrop() {
     <Lagoon/>
     <Wall/>
   </svg>
-  <rect x={-overhang} y={sill + 22} width={width + 2 * overhang} height={height - sill - 22} fill="url(#tabletop)"/>
-  <path class="table-edge" d="M {-overhang} {sill + 22} H {width + overhang} M {-overhang} {table_y + 32} H {width + overhang}"/>
+  <rect
+    x={-overhang}
+    y={sill + 22}
+    width={width + 2 * overhang}
+    height={height - sill - 22}
+    fill="url(#tabletop)"
+  />
+  <path
+    class="table-edge"
+    d="M {-overhang} {sill + 22} H {width + overhang} M {-overhang} {table_y + 32} H {width + overhang}"
+  />
 }
 
 view Sky() {
