@@ -23,7 +23,7 @@ It's a web page of HTML and SVG, written in Stet. Stet's pages are experimental,
 tried only in Chromium. It needs Node 22.15 or later to run or test.
 
     stet run --watch    # serves it at http://127.0.0.1:8080
-    stet test           # runs the tests
+    stet test           # runs the tests, and with --scripts listens to the chimes
     stet prove          # proves the claims
     stet release        # writes the site to site/dist
 
@@ -83,9 +83,11 @@ bird's or a cup's shape has to be made there too.
 - The gestures, including that every grip ends when the window loses the focus, or when a press or a
   move shows that its release went missing.
 - That each sip asks for its bird's chime once, and only while the chimes are on.
+- That a chime sounds, and that the switch or the next sip brings back sound that has been suspended.
+  test/chimes.py listens to the built page in Chromium, where a script stands in for the browser's own
+  suspending and refusing. It needs Python 3.
 
-No test checks that the browser really sounds a chime, only that trying doesn't break the page. If a
-browser suspends the sound, the page doesn't resume it. Nor is it checked that a long press opens no menu.
+It isn't checked that a long press opens no menu.
 Indexes, sums and ranges that the compiler can't prove safe are checked as the page runs.
 
 ## Choices that the brief left open
@@ -100,6 +102,8 @@ Indexes, sums and ranges that the compiler can't prove safe are checked as the p
   their cups, swing their tails through each other, and through the wall of a jar over either.
 - A bow that begins within two seconds of a touch on the head is the player's, and counts toward no
   rhythm.
+- Sips that come while the browser refuses sound aren't saved up. When it's allowed again, only the notes
+  from the last second of asking ring.
 - A bird stands either close to its cup or a step back. One that's put away goes on drying in the box.
 - The physics is tuned to be good to watch. It has the real toy's causes and effects, but not its numbers.
 

@@ -33,17 +33,33 @@ pub fn ring(name: Name) {
 // which is the one that answers the switch.
 var audio: AudioContext? = none
 
+var last_struck = Clock.monotonic()
+
 pub data BrowserSpeaker {}
 
 pub BrowserSpeaker is Speaker {
-  // Struck glass has a strong note, and overtones that are out of tune with it and die sooner.
-  fn strike(self, pitch: F64) {
-    if chimes.audio is none and window.supports("AudioContext") { chimes.audio = AudioContext() }
-    context = chimes.audio else return
-    play_tone(context, pitch, 0.13, 2.6)
-    play_tone(context, pitch * 2.32, 0.035, 1.0)
-    play_tone(context, pitch * 4.25, 0.012, 0.35)
+  fn strike(self, pitch: F64) { strike_glass(pitch) }
+}
+
+action strike_glass(pitch: F64) {
+  overlap if running
+
+  if @audio is none and window.supports("AudioContext") { @audio = AudioContext() }
+  context = @audio else return
+  struck = Clock.monotonic()
+  @last_struck = struck
+  if context.state != :running {
+    await context.resume() catch _ { return }
+
+    // A browser can keep this waiting until the next click. The notes that have been overtaken by
+    // then would all sound at once.
+    if not @is_on or @last_struck - struck > 1s { return }
   }
+
+  // Struck glass has a strong note, and overtones that are out of tune with it and die sooner.
+  play_tone(context, pitch, 0.13, 2.6)
+  play_tone(context, pitch * 2.32, 0.035, 1.0)
+  play_tone(context, pitch * 4.25, 0.012, 0.35)
 }
 
 fn play_tone(context: AudioContext, frequency: F64, loudness: F64, seconds: F64) {
