@@ -62,3 +62,18 @@ test "each bird rings its own note, once for each sip on its chart" {
     expect sips >= 4 and rung.count(it => it == note) == sips
   }
 }
+
+test "a hurried Skye has one splash and one chime for each dot" {
+  tab = open_page()
+  for button in ["Skye", each("Fan", "Warm"), "Chimes"] { tab.click(button) }
+  var splashes = 0, was_splashing = tab.count(css(".skye .splash")) == 1
+  for _ in 0..80 {
+    wait(500ms)  // A splash lasts longer than this.
+    is_splashing = tab.count(css(".skye .splash")) == 1
+    if is_splashing and not was_splashing { splashes += 1 }
+    was_splashing = is_splashing
+  }
+
+  dots = tab.count(css(".lane.skye .mark.sip"))
+  expect dots >= 8 and splashes == dots and heard().count(it => it == 659.25) == dots
+}
