@@ -27,6 +27,29 @@ tried only in Chromium. It needs Node 22.15 or later to run or test.
     stet prove          # proves the claims
     stet release        # writes the site to site/dist
 
+## Puzzles
+
+Press Puzzles, and pick any of these. You set the table, press Go, and keep your hands off.
+
+| Puzzle | Its table | Goal | Par |
+|-|-|-|-|
+| Hurry up | Rosa | At least 16 sips | 1 |
+| Last drops | Sunny, with every cup at 58% | At least 9 sips | 2 |
+| In step | Rosa (pivot 3 down) and Mango (1 up) | Equal sips, at least 15 each | 1 |
+| Monsoon | Rosa, Mango and Sunny, at 80% humidity | At least 4 sips each | 2 |
+| Staircase | All six | Each sips more than the bird on its left | 4 |
+
+- **Setting up.** Time stands still. You can slide pivots, change seats and stances, and use the fan and
+  the jar, and all else is locked. It's one change for each bird on another notch, one for each whose seat
+  or stance differs, one if the fan is on, and one if the jar is down.
+- **The trial.** Go dunks every bird that isn't under the jar, and the table runs for exactly 60 seconds of
+  its own time. A sip is what puts a dot on the chart, the dunk's included. You can pause, change speed and
+  look around, but nothing that you do changes the table, so a set-up always gives the same counts.
+- **The verdict** is "Solved" or "Not yet", with what fell short. Solving it at par or under earns a star.
+  The browser keeps your fewest changes and your star, and no later trial takes them away.
+- **Going back.** Stop and "Try again" return to your set-up, and "Reset the table" to the puzzle's own.
+  Your own table waits with no time passing, and Leave brings it back exactly as it was.
+
 ## The rules, and what's proved
 
 1. **A bird's liquid always totals 1000 whole units.** It's proved that the belly, the neck and the head
