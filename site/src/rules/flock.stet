@@ -42,6 +42,14 @@ pub type Touch =
   | put_away
   | cover
 
+// All that the player can do to the table.
+pub type Move =
+  | touch(Name, Touch)
+  | lift_jar
+  | set_fan(Fan)
+  | set_humidity(Percent)
+  | pour(seats.CupNumber, Percent)
+
 // Other files can't write `members`, so a bird changes only in `Flock.touch` and `Flock.tick`.
 pub type Flock {
   pub readonly members: [Member; bird_count],
@@ -213,6 +221,16 @@ fn Flock.place(edit self, name: Name, seat: Seat, stance: Stance) {
 }
 
 pub fn Flock.lift_jar(edit self) { @jar = none }
+
+pub fn Flock.make(edit self, move: Move) {
+  match move {
+    :touch(name, touch) => @touch(name, touch)
+    :lift_jar => @lift_jar()
+    :set_fan(fan) => @fan = fan
+    :set_humidity(percent) => @humidity = percent
+    :pour(cup, percent) => @cups[cup] = Cup.filled_to(percent)
+  }
+}
 
 spec fn is_in_same_place(before: Member, after: Member) -> Bool {
   after.seat == before.seat
