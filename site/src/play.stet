@@ -7,10 +7,12 @@ import ./rules/history
 import ./rules/opening { Opening }
 import ./rules/seats
 import ./rules/shape
-import ./rules/water { Cup, Percent }
+import ./rules/tables { Tables }
+import ./rules/water { Percent }
 
 var first = Opening()
-pub var flock = @first.flock
+var tables = Tables(@first.flock)
+pub live flock = @tables.flock()
 pub var past = @first.past
 var chosen = opening.newcomer
 
@@ -53,7 +55,7 @@ pub fn select_beside(name: Name, step: Int) {
 }
 
 pub fn start_over() {
-  @flock = @first.flock
+  @tables = Tables(@first.flock)
   @past = @first.past
   select(opening.newcomer)
   clock.set_speed(:normal)
@@ -61,7 +63,8 @@ pub fn start_over() {
 
 pub fn touch(name: Name, how: Touch) {
   select(name)
-  @flock.touch(name, how)
+  if not @tables.allows(:touch(name, how)) { return }
+  @tables.make(:touch(name, how))
 
   // These take time to show, so on a paused table they'd seem to do nothing.
   if how is :dunk | :flick | :hold(_) | :warm(true) and not @flock.is_covered(name) {
@@ -83,7 +86,7 @@ pub fn toggle_warmth(name: Name) { touch(name, :warm(not @flock.member(name).bir
 
 pub fn toggle_jar(name: Name) {
   select(name)
-  if @flock.is_covered(name) { @flock.lift_jar() } else { touch(name, :cover) }
+  if @flock.is_covered(name) { @tables.make(:lift_jar) } else { touch(name, :cover) }
 }
 
 // Brings the fan over a bird, or turns it off if it's already blowing there.
@@ -91,27 +94,26 @@ pub fn toggle_fan_over(name: Name) {
   select(name)
   member = @flock.member(name)
   seat = member.seat else return
-  @flock.fan = Fan {
-    x: seats.feet_x(seat, member.bird.stance),
-    is_on: not @flock.fan.is_aimed_at(member),
-  }
+  set_fan(seats.feet_x(seat, member.bird.stance), not @flock.fan.is_aimed_at(member))
 }
 
-pub fn toggle_fan() { @flock.fan.is_on = not @flock.fan.is_on }
-pub fn slide_fan(x: FanSpot) { @flock.fan.x = x }
+pub fn toggle_fan() { set_fan(@flock.fan.x, not @flock.fan.is_on) }
+pub fn slide_fan(x: FanSpot) { set_fan(x, @flock.fan.is_on) }
+fn set_fan(x: FanSpot, is_on: Bool) { @tables.make(:set_fan(Fan { x, is_on })) }
 
-pub fn set_humidity(percent: Percent) { @flock.humidity = percent }
-pub fn pour(cup: seats.CupNumber, percent: Percent) { @flock.cups[cup] = Cup.filled_to(percent) }
+pub fn set_humidity(percent: Percent) { @tables.make(:set_humidity(percent)) }
+pub fn pour(cup: seats.CupNumber, percent: Percent) { @tables.make(:pour(cup, percent)) }
 
 fn tick() {
-  @flock.tick()
-  for member in @flock.members {
-    if member.diary.last_splash?.tick == @flock.now { chimes.ring(member.name) }
+  @tables.tick()
+  table = @tables.flock()
+  for member in table.members {
+    if member.diary.last_splash?.tick == table.now { chimes.ring(member.name) }
   }
 
-  if history.is_due(@flock) {
-    @past.record(@flock)
-    notebook.look_at(@flock)
+  if history.is_due(table) {
+    @past.record(table)
+    notebook.look_at(table)
   }
 }
 

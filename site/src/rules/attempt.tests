@@ -1,5 +1,4 @@
 import ./flock { Fan }
-import ./liquid
 import ./shape
 
 fn fan_at(x: flock.FanSpot) -> Move { :set_fan(Fan { x, is_on: true }) }
