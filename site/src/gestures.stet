@@ -134,10 +134,14 @@ fn release(handle: Handle) {
   }
 }
 
+pub fn release_all() {
+  for _, grip in replace(edit @grips, Map<Int, Grip>()) { release(grip.handle) }
+}
+
 // A button that's let go while another window has the focus may never be reported.
 task release_on_blur {
   loop {
     await Window.wait_for(["blur"])
-    for _, grip in replace(edit @grips, Map<Int, Grip>()) { release(grip.handle) }
+    release_all()
   }
 }

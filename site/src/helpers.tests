@@ -8,6 +8,11 @@ pub fn open_page() -> BrowserTab {
   tab
 }
 
+pub fn open_puzzle(tab: BrowserTab, title: Str) {
+  tab.click("Puzzles")
+  tab.click(title)
+}
+
 pub fn text_at(tab: BrowserTab, selector: Str) -> Text { tab.texts(css(selector)).join(" | ") }
 
 pub fn mood(tab: BrowserTab, bird: Str) -> Text { text_at(tab, ".bird-card.{bird} .mood") }

@@ -1,10 +1,13 @@
 // The table that's on the page, and all that can be done to it.
+import ./camera
 import ./chimes
 import ./clock
+import ./gestures
 import ./notebook
 import ./rules/flock { Fan, FanSpot, Name, Touch }
-import ./rules/history
+import ./rules/history { History }
 import ./rules/opening { Opening }
+import ./rules/puzzles { Puzzle }
 import ./rules/seats
 import ./rules/shape
 import ./rules/tables { Tables }
@@ -13,11 +16,19 @@ import ./rules/water { Percent }
 var first = Opening()
 var tables = Tables(@first.flock)
 pub live flock = @tables.flock()
+pub live attempt = @tables.attempt
 pub var past = @first.past
 var chosen = opening.newcomer
 
 // A cup with no birds that the player has turned to, until a bird is next selected or worked on.
 var empty_cup: seats.CupNumber? = none
+
+// What goes with the player's own table, which is kept here while a puzzle is open.
+data Waiting { past: History, chosen: Name, empty_cup: seats.CupNumber?, clock: clock.Setting }
+
+var waiting: Waiting? = none
+
+pub live is_time_passing = @tables.has_time() and not clock.is_paused
 
 // The birds on the table, from left to right.
 pub live seated = @flock.members
@@ -55,10 +66,39 @@ pub fn select_beside(name: Name, step: Int) {
 }
 
 pub fn start_over() {
-  @tables = Tables(@first.flock)
-  @past = @first.past
-  select(opening.newcomer)
+  if @attempt?.puzzle is some(puzzle) {
+    open(puzzle)
+  } else {
+    @tables = Tables(@first.flock)
+    @past = @first.past
+    select(opening.newcomer)
+  }
+
   clock.set_speed(:normal)
+}
+
+pub fn open(puzzle: Puzzle) {
+  // A grip that outlasted its table would go on to work on the next one.
+  gestures.release_all()
+  if @waiting is none {
+    // With no birds out, only the camera knows which cup is in sight.
+    cup = if @selected is none { some(camera.cup) } else { @empty_cup }
+    @waiting = Waiting { past: @past, chosen: @chosen, empty_cup: cup, clock: clock.setting() }
+  }
+
+  @tables.open(puzzle)
+  @past = History()
+  select(@seated[0])
+}
+
+pub fn leave() {
+  gestures.release_all()
+  kept = @waiting.take() else return
+  @tables.leave()
+  @past = kept.past
+  @chosen = kept.chosen
+  @empty_cup = kept.empty_cup
+  clock.restore(kept.clock)
 }
 
 pub fn touch(name: Name, how: Touch) {
@@ -118,7 +158,7 @@ fn tick() {
 }
 
 task pass_time {
-  run while not clock.is_paused
+  run while @is_time_passing
 
   var last_frame = await Window.next_frame()
   loop {

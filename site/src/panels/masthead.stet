@@ -5,9 +5,11 @@ import ../clock { Speed }
 import ../notebook
 import ../rules/discoveries { Discovery }
 import ./help { Help }
+import ./puzzle_list { PuzzleList }
 
 pub view Masthead() {
   var shows_help = false
+  var shows_puzzles = false
 
   <header>
     <hgroup>
@@ -18,6 +20,7 @@ pub view Masthead() {
       <a class="score" href="#field-notes">
         <Icon name={icons.sparkles}/>"{notebook.found.size} of {Discovery.all.size} field notes"
       </a>
+      <button id="puzzles" on.click={@shows_puzzles = true}><Icon name={icons.puzzle}/>"Puzzles"</button>
       <button
         class="icon"
         aria-label={if clock.is_paused { "Play" } else { "Pause" }}
@@ -41,5 +44,6 @@ pub view Masthead() {
       </button>
     </div>
   </header>
+  if @shows_puzzles { <PuzzleList on.close={@shows_puzzles = false}/> }
   if @shows_help { <Help on.close={@shows_help = false}/> }
 }

@@ -1,0 +1,139 @@
+// Going between the player's own table and the puzzles.
+import test_tabs { BrowserTab, css, role, wait }
+import ./helpers { feet_x, mood, open_page, open_puzzle, seating, text_at, tilt, wetness }
+
+with test_tabs
+
+// The picture, the cards, the charts and the room's sliders.
+fn readings(tab: BrowserTab) -> List<Text> {
+  var all =
+    [text_at(tab, ".cards"), text_at(tab, ".selected button"), text_at(tab, ".jar text")].list()
+  for name in tab.texts(css(".lane span")) {
+    bird = name.lower_ascii()
+    all.push(tab.attribute(css(".lane.{bird} polyline"), "points") else panic("no line"))
+    all.push("{tilt(tab, bird)} {feet_x(tab, bird)} {tab.count(css(".lane.{bird} .mark"))}")
+  }
+
+  all + ["Humidity", "Left cup", "Middle cup", "Right cup", "Fan position"].map(it => tab.value(it))
+}
+
+test "the list offers the five puzzles, and each opens at its own table" {
+  tab = open_page()
+  tab.click("Puzzles")
+  expect tab.texts(css(".puzzles button"))
+    == ["Hurry up", "Last drops", "In step", "Monsoon", "Staircase"]
+  tab.click("In step")
+  expect tab.texts(css(".bird-card button")) == ["Rosa", "Mango"]
+  expect text_at(tab, ".puzzle .goal") == "Equal sips, at least 15 each"
+  expect text_at(tab, ".notch") == "3 down" and tab.count(css(".mark")) == 0
+  open_puzzle(tab, "Monsoon")
+  expect tab.value("Humidity") == "80" and text_at(tab, ".changes") == "0 changes, par 2"
+}
+
+test "the page counts the changes, and takes away those that are undone" {
+  tab = open_page()
+  open_puzzle(tab, "Staircase")
+  tab.click("Move right")
+  expect text_at(tab, ".changes") == "2 changes, par 4"
+  tab.click("Stand back")
+  expect text_at(tab, ".changes") == "2 changes, par 4"
+  for notch in ["1", "3"] { tab.type("Pivot", notch) }
+  expect text_at(tab, ".changes") == "3 changes, par 4"
+  tab.type("Pivot", "0")
+  for button in ["Stand back", "Move left"] { tab.click(button) }
+  expect text_at(tab, ".changes") == "0 changes, par 4"
+  tab.type("Fan position", "300")
+  expect text_at(tab, ".changes") == "0 changes, par 4" and tab.value("Fan position") == "300"
+  tab.click("Jar")
+  expect text_at(tab, ".changes") == "1 change, par 4"
+}
+
+test "a reset in a puzzle goes back to that puzzle's table" {
+  tab = open_page()
+  open_puzzle(tab, "In step")
+  given = readings(tab)
+  for button in ["Fan", "Move right", "Mango", "Jar", "How to play"] { tab.click(button) }
+  tab.click(role(:button, "Reset the table"))
+  expect readings(tab) == given and text_at(tab, ".changes") == "0 changes, par 1"
+}
+
+test "no time passes on the player's table while it waits, and it runs on afterward" {
+  tab = open_page()
+  tab.click("Dunk")
+  wait(2s)
+  before = readings(tab)
+  open_puzzle(tab, "Staircase")
+  for button in ["Fan", "Jar", "4×", "Pause"] { tab.click(button) }
+  wait(10s)
+  tab.click("Leave")
+  expect readings(tab) == before and tab.attribute("1×", "aria-pressed") == "true"
+  wait(1s)
+  expect readings(tab) != before and tab.count(css(".puzzle")) == 0
+}
+
+test "a reload in a puzzle opens the usual table" {
+  tab = open_page()
+  open_puzzle(tab, "Hurry up")
+  tab.reload()
+  expect seating(tab) == ["Rosa", "Mango", "Sunny", "Minty", "Skye", "Set out Violet"]
+}
+
+test "a finger that's on a belly as a puzzle opens isn't left there" {
+  tab = open_page()
+  tab.point_at(role(:img, "The table"), 700.0, 375.0)
+  tab.pointer_down()
+  expect mood(tab, "sunny") == "Warmed by a finger"
+  for button in ["Puzzles", "Staircase"] { tab.press_in(button, "enter") }
+  tab.pointer_up()
+  tab.click("Leave")
+  expect mood(tab, "sunny") == "Dry, and needs a dunk"
+}
+
+test "a press that began in a puzzle doesn't reach the player's table" {
+  set_time_limit(120s)
+
+  // Sunny's head and pivot, the fan, and the middle cup, with how far each is then dragged.
+  (x, y, drag) =
+    each((715.0, 195.0, 0.0), (705.0, 315.0, 30.0), (855.0, 56.0, 30.0), (855.0, 350.0, 0.0))
+  tab = open_page()
+  tab.click("Pause")
+  before = readings(tab)
+  open_puzzle(tab, "Staircase")
+  tab.point_at(role(:img, "The table"), x, y)
+  tab.pointer_down()
+  tab.press_in("Leave", "enter")
+  tab.point_at(role(:img, "The table"), x - drag, y - drag)
+  tab.pointer_up()
+  expect readings(tab) == before and tab.is_visible("Play")
+}
+
+test "nor does a slider that's being dragged as a puzzle is left" {
+  slider = each("Pivot", "Fan position")
+  tab = open_page()
+  tab.resize(1400, 1000)
+  before = tab.value(slider)
+  open_puzzle(tab, "Staircase")
+  tab.point_at(slider, 20.0, 8.0)
+  tab.pointer_down()
+  expect tab.value(slider) != before
+  tab.press_in("Leave", "enter")
+  tab.point_at(slider, 100.0, 8.0)
+  tab.pointer_up()
+  expect tab.value(slider) == before
+}
+
+test "a phone comes back to the cup that it was at, even if that has no birds" {
+  birds_put_away = each(1, 5)
+  tab = open_page()
+  tab.click("Skye")
+  for _ in 0..birds_put_away { tab.click("Put away") }
+  tab.resize(390, 800)
+  if birds_put_away == 1 { tab.click("See the right cup") }
+  before = tab.attribute(css(".stage"), "class")
+  open_puzzle(tab, "Hurry up")
+  wait(1s)
+  expect tab.texts(css(".bird-card button")) == ["Rosa"]
+  tab.click("Leave")
+  wait(1s)
+  expect tab.attribute(css(".stage"), "class") == before and tab.count(css(".at-cup-0")) == 0
+}
