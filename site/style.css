@@ -45,6 +45,7 @@ button[aria-pressed="true"]:not(.plain) {
 dialog, .toast { border: 1px solid #4a3c75; background: #271d48 }
 .slider { display: flex; align-items: center; gap: 0.6rem }
 .slider input { flex: 1; min-width: 0 }
+.slider:has(:disabled) { color: var(--faint) }
 
 .paused { --motion: paused }
 

@@ -15,7 +15,8 @@ import ./scene/stage { Stage }
 with Speaker = BrowserSpeaker {}
 
 view Page() {
-  // Each table gets controls of its own, so a drag or a click that's under way can't reach the next.
+  // Each table gets controls of its own, so a drag or a click that's under way can't reach the
+  // next.
   live table = play.attempt?.puzzle
 
   <main class="dark" class.paused={not play.is_time_passing} on.keydown={keys.press(event)}>

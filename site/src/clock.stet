@@ -27,7 +27,9 @@ pub fn resume() { @is_paused = false }
 // All that the clock knows, to keep while its table waits.
 pub type Setting { speed: Speed, is_paused: Bool, ticks_due: F64 }
 
-pub fn setting() -> Setting { Setting { speed: @speed, is_paused: @is_paused, ticks_due: @ticks_due } }
+pub fn setting() -> Setting {
+  Setting { speed: @speed, is_paused: @is_paused, ticks_due: @ticks_due }
+}
 
 pub fn restore(kept: Setting) {
   @speed = kept.speed

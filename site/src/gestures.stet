@@ -26,6 +26,10 @@ var pressed_handle: Handle? = none
 
 pub live is_gripping = not @grips.is_empty()
 
+pub fn is_locked(handle: Handle) -> Bool {
+  if handle is :bird(_, :head | :belly) { not play.can_handle } else { not play.can_arrange }
+}
+
 pub fn aim_at(handle: Handle) { @pressed_handle = handle }
 
 fn spot_of(event: PointerEvent) -> Spot {
@@ -38,6 +42,11 @@ pub fn press(event: PointerEvent) {
   cancel(event)
   handle = @pressed_handle.take() else return
   if event.button != 0 or @grips.any((_, grip) => grip.handle == handle) { return }
+  if is_locked(handle) {
+    if handle is :bird(name, _) { play.select(name) }
+    return
+  }
+
   @grips[event.id] = Grip { handle, start: spot_of(event), start_value: value_of(handle) }
   match handle {
     :bird(name, :head) => play.hold_head(name, value_of(handle))

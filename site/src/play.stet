@@ -28,6 +28,10 @@ data Waiting { past: History, chosen: Name, empty_cup: seats.CupNumber?, clock: 
 
 var waiting: Waiting? = none
 
+// What the controls have to show as locked. The rules refuse those moves in any case.
+pub live can_handle = @attempt is none
+pub live can_arrange = @attempt?.trial is none
+
 pub live is_time_passing = @tables.has_time() and not clock.is_paused
 
 // The birds on the table, from left to right.

@@ -81,7 +81,8 @@ dl div:nth-child(3) .degrees { color: var(--head-ink) }
   color: var(--faint);
 }
 
-.vacancy:hover { color: var(--foreground) }
+button.vacancy:hover { color: var(--foreground) }
+.vacancy.locked { margin: 0; border-color: var(--rule) }
 
 /* A tablet has each cup's two cards one above the other, and a phone has just one cup's. */
 @media (40rem <= width < 70rem) {

@@ -13,8 +13,10 @@ pub view Cards() {
       <li class.elsewhere={seats.cup_of(seat) != camera.cup}>
         if play.flock.sitter(seat) is some(member) {
           <Card member={member}/>
-        } else {
+        } else if play.can_handle {
           <Vacancy seat={seat}/>
+        } else {
+          <p class="vacancy locked"><Icon name={icons.lock}/>"Empty seat"</p>
         }
       </li>
     }
@@ -23,6 +25,7 @@ pub view Cards() {
 
 view Card(member: Member) {
   live bird = member.bird
+  live state = mood.of(play.flock, member)
   live is_selected = play.selected == member.name
 
   <article class="bird-card {member.name.name}" class.selected={@is_selected}>
@@ -32,7 +35,9 @@ view Card(member: Member) {
       </button>
       <span class="wetness">"{@bird.felt.percent()}% wet"</span>
     </header>
-    <p class="mood">{mood.of(play.flock, member).summary()}</p>
+    <p class="mood">
+      {if play.can_handle { @state.summary() } else { @state.summary_in_puzzle() }}
+    </p>
     <LiquidBar liquid={@bird.liquid}/>
     <dl>
       <Reading part="Belly" units={@bird.liquid.belly} degrees={@bird.warmth.belly}/>

@@ -20,7 +20,9 @@ pub view Masthead() {
       <a class="score" href="#field-notes">
         <Icon name={icons.sparkles}/>"{notebook.found.size} of {Discovery.all.size} field notes"
       </a>
-      <button id="puzzles" on.click={@shows_puzzles = true}><Icon name={icons.puzzle}/>"Puzzles"</button>
+      <button id="puzzles" on.click={@shows_puzzles = true}>
+        <Icon name={icons.puzzle}/>"Puzzles"
+      </button>
       <button
         class="icon"
         aria-label={if clock.is_paused { "Play" } else { "Pause" }}

@@ -12,6 +12,7 @@ pub view Room() {
           type="range"
           min="0"
           max="100"
+          disabled={not play.can_handle}
           value={play.flock.humidity}
           on.input={play.set_humidity(value)}
         />
@@ -27,6 +28,7 @@ pub view Room() {
           min={fan_margin}
           max={seats.table_length - fan_margin}
           step="5"
+          disabled={not play.can_arrange}
           value={play.flock.fan.x}
           on.input={play.slide_fan(value)}
         />
@@ -41,7 +43,14 @@ view CupLevel(number: CupNumber) {
   <div>
     <label class="slider">
       {seats.cup_name(number)}
-      <input type="range" min="0" max="100" value={@percent} on.input={play.pour(number, value)}/>
+      <input
+        type="range"
+        min="0"
+        max="100"
+        disabled={not play.can_handle}
+        value={@percent}
+        on.input={play.pour(number, value)}
+      />
     </label>
     <span class="amount">"{@percent}%"</span>
   </div>

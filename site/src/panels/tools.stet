@@ -18,22 +18,27 @@ pub view Tools() {
 view BirdTools(member: Member, seat: Seat) {
   live bird = member.bird
   live is_covered = play.flock.is_covered(member.name)
+  live state = mood.of(play.flock, member)
 
   fn touch(how: Touch) { play.touch(member.name, how) }
 
   <p class="advice {member.name.name}">
     <strong>{member.name.label}</strong>
-    " {mood.advice(mood.of(play.flock, member))}"
+    if play.attempt is some(attempt) {
+      " {mood.advice_in_puzzle(@state, attempt.phase())}"
+    } else {
+      " {mood.advice(@state)}"
+    }
   </p>
   <div class="toolbar">
-    <fieldset disabled={@is_covered} aria-label="By hand">
+    <fieldset disabled={@is_covered or not play.can_handle} aria-label="By hand">
       <button class="primary" on.click={touch(:dunk)}><Icon name={icons.droplets}/>"Dunk"</button>
       <button on.click={touch(:flick)}><Icon name={icons.zap}/>"Flick"</button>
       <button aria-pressed={@bird.is_warmed} on.click={play.toggle_warmth(member.name)}>
         <Icon name={icons.pointer}/>"Warm"
       </button>
     </fieldset>
-    <fieldset aria-label="Air">
+    <fieldset disabled={not play.can_arrange} aria-label="Air">
       <button
         aria-pressed={play.flock.fan.is_aimed_at(member)}
         on.click={play.toggle_fan_over(member.name)}
@@ -44,7 +49,7 @@ view BirdTools(member: Member, seat: Seat) {
         <Icon name={icons.bell}/>"Jar"
       </button>
     </fieldset>
-    <fieldset disabled={@is_covered} aria-label="Balance">
+    <fieldset disabled={@is_covered or not play.can_arrange} aria-label="Balance">
       <label class="slider">
         "Pivot"
         <input
@@ -57,7 +62,7 @@ view BirdTools(member: Member, seat: Seat) {
       </label>
       <span class="notch">{notch_name(@bird.pivot)}</span>
     </fieldset>
-    <fieldset disabled={@is_covered} aria-label="Place">
+    <fieldset disabled={@is_covered or not play.can_arrange} aria-label="Place">
       <MoveButton
         member={member}
         to={play.flock.seat_beside(seat, -1)}
@@ -76,7 +81,9 @@ view BirdTools(member: Member, seat: Seat) {
       >
         <Icon name={icons.footprints}/>"Stand back"
       </button>
-      <button on.click={touch(:put_away)}><Icon name={icons.package}/>"Put away"</button>
+      <button disabled={not play.can_handle} on.click={touch(:put_away)}>
+        <Icon name={icons.package}/>"Put away"
+      </button>
     </fieldset>
   </div>
 }

@@ -1,4 +1,5 @@
 // How a bird is getting on, and if it's stopping, why.
+import ./attempt { Phase }
 import ./bird { Air, Bird }
 import ./flock { Flock, Member }
 import ./shape { Pivot, Pose }
@@ -88,4 +89,29 @@ pub table advice(mood: Mood) -> Str {
   :dry            => "Nothing evaporates from a dry head. Push the beak into the cup to get things going."
   :steady(_)      => "Each sip pays for the next. Try the fan, the jar or another notch of the pivot."
   :starting       => "The wet head is cooling. Watch the liquid climb the neck."
+}
+
+pub fn Mood.summary_in_puzzle(self) -> Text {
+  match self {
+    :in_hand => "Being dunked"
+    :dry => "Dry"
+    else => @summary()
+  }
+}
+
+// This asks for nothing that the puzzle has locked.
+pub table advice_in_puzzle(mood: Mood, phase: Phase) -> Str {
+  :dry                | :setting_up => "Go gives her one dunk. Until then, try her pivot, her place, the fan or the jar."
+  :dry                | _           => "Nothing evaporates from a dry head."
+  :under_jar          | :setting_up => "She gets no dunk under the jar, and no breeze either."
+  :under_jar          | _           => "The jar kept the dunk from her, so she stays dry."
+  :too_steady         | :setting_up => advice(mood)
+  :too_steady         | _           => "Even a full head can't outweigh the belly, with the pivot this high."
+  :out_of_reach       | :setting_up => "Even a full bow misses the water, so her dunk will too."
+  :out_of_reach       | _           => "Even a full bow misses the water."
+  :face_down          | _           => "There's too much weight above the pivot to get up again."
+  :stifled(_)         | _           => "The air is too damp for the head to cool."
+  :steady(_)          | _           => "Each sip pays for the next."
+  :starting           | _           => "The wet head cools, and draws the liquid up the neck."
+  :in_hand or :warmed | _           => advice(mood)
 }

@@ -106,3 +106,16 @@ test "a bird that has nothing to run on never nods by itself, however its head i
     }
   }
 }
+
+test "once a trial has begun, no advice asks for anything to be done" {
+  moods: List<Mood> = [
+    :in_hand, :face_down, :stifled(true), :stifled(false), :under_jar, :too_steady, :out_of_reach,
+    :dry, :steady(5.0), :starting,
+  ]
+  asks = ["Slide", "Lift", "Lower", "Stand", "fill", "Push", "Try", "try", "use the"]
+  expect asks.count(ask => moods.any(mood => advice(mood).contains(ask))) == 8
+  phase = each(Phase.running, Phase.finished)
+  for mood in moods {
+    expect not asks.any(ask => advice_in_puzzle(mood, phase).contains(ask))
+  }
+}

@@ -7,6 +7,8 @@ const rail_y = 10
 const hub_y = 56
 
 pub view CeilingFan(fan: Fan) {
+  live is_locked = gestures.is_locked(:fan)
+
   <path class="rail" d="M 24 {rail_y} H {frame.width - 24}"/>
   <g class="fan" class.on={fan.is_on} transform="translate({fan.x} {hub_y})">
     if fan.is_on {
@@ -19,8 +21,10 @@ pub view CeilingFan(fan: Fan) {
         />
       }
     }
-    <g class="grip-fan" on.pointerdown={gestures.aim_at(:fan)}>
-      <title>"Click to switch the fan, or drag it along"</title>
+    <g class="grip-fan" class.locked={@is_locked} on.pointerdown={gestures.aim_at(:fan)}>
+      <title>
+        {if @is_locked { "Locked" } else { "Click to switch the fan, or drag it along" }}
+      </title>
       <rect class="brass" x="-13" y={rail_y - hub_y - 5} width="26" height="12" rx="4"/>
       <circle class="cage" r="38"/>
       <g class="blades">

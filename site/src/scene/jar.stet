@@ -30,8 +30,15 @@ pub view BellJar(jar: Jar, member: Member) {
   mist = ((jar.humidity - 0.4) / 0.5).clamp(0.0, 1.0)
 
   <g transform="translate({seats.feet_x(seat, stance)} {frame.pivot_y}) scale({facing} 1)">
-    <g class="jar" role="presentation" on.click={play.toggle_jar(jar.over)}>
-      <title>"Click to lift the jar"</title>
+    <g
+      class="jar"
+      class.locked={not play.can_arrange}
+      role="presentation"
+      on.click={play.toggle_jar(jar.over)}
+    >
+      <title>
+        {if play.can_arrange { "Click to lift the jar" } else { "Locked" }}
+      </title>
       <circle class="glass" cx={middle} cy="-211" r="13"/>
       <path class="glass pane" d={glass}/>
       <g class="mist" opacity={mist.to_fixed(2)}>

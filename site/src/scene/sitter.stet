@@ -60,17 +60,23 @@ table hint(part: Part) -> Str {
 }
 
 view Handle(name: Name, part: Part, outline: Literal) {
+  live is_locked = gestures.is_locked(:bird(name, part))
+
   <path
     class="handle grip-{part.name}"
+    class.locked={@is_locked}
     d={outline}
     on.pointerdown={gestures.aim_at(:bird(name, part))}
   >
-    <title>{hint(part)}</title>
+    <title>
+      {if @is_locked { "Locked" } else { hint(part) }}
+    </title>
   </path>
 }
 
 fn needs_coaching(member: Member) -> Bool {
-  member.name == opening.newcomer
+  play.can_handle
+    and member.name == opening.newcomer
     and play.selected == member.name
     and member.bird.stance == :close
     and member.diary.last_splash is none

@@ -12,6 +12,7 @@ svg {
 
 svg.gripping { cursor: grabbing }
 .cup { cursor: pointer }
+svg :global(.locked) { cursor: not-allowed }
 nav { display: none }
 
 @media (width < 40rem) {

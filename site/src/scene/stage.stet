@@ -34,11 +34,14 @@ pub view Stage() {
       for number in 0..seats.cup_count {
         <g
           class="cup cup-{number}"
+          class.locked={not play.can_handle}
           role="presentation"
           transform="translate({seats.cup_x(number)} {pivot_y})"
           on.click={play.pour(number, 100)}
         >
-          <title>"Click to fill the cup"</title>
+          <title>
+            {if play.can_handle { "Click to fill the cup" } else { "Locked" }}
+          </title>
           <Coupe cup={play.flock.cups[number]}/>
         </g>
       }

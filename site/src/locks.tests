@@ -1,0 +1,70 @@
+// What a puzzle locks, by every way that there is to try it.
+import test_tabs { BrowserTab, css, role, wait }
+import ./helpers { mood, open_page, open_puzzle, text_at, tilt, wetness }
+
+with test_tabs
+
+fn press_at(tab: BrowserTab, x: F64, y: F64) {
+  tab.point_at(role(:img, "The table"), x, y)
+  tab.pointer_down()
+}
+
+test "while setting up, time stands still and the hand's tools, the cups and the air are locked" {
+  tab = open_page()
+  open_puzzle(tab, "Hurry up")
+  wait(10s)
+  for control in [
+    "Dunk", "Flick", "Warm", "Put away", "Humidity", "Left cup", "Middle cup", "Right cup",
+  ] {
+    expect tab.is_disabled(control)
+  }
+
+  for control in ["Fan", "Jar", "Pivot", "Move right", "Stand back", "Fan position"] {
+    expect tab.is_enabled(control)
+  }
+
+  for key in ["d", "f", "w", ".", ","] { tab.press(key) }
+  wait(2s)
+  expect wetness(tab, "rosa") == "0% wet"
+    and tilt(tab, "rosa") == 3.0
+    and mood(tab, "rosa") == "Dry"
+  expect tab.count(css(".finger")) == 0 and text_at(tab, ".changes") == "0 changes, par 1"
+  expect tab.texts(css(".cards button")) == ["Rosa"] and tab.count(css(".vacancy.locked")) == 5
+}
+
+test "while setting up, a head, a belly and a cup ignore the pointer, and the pivot and legs don't" {
+  tab = open_page()
+  open_puzzle(tab, "Last drops")
+  for (x, y) in [(705.0, 195.0), (700.0, 375.0)] {
+    press_at(tab, x, y)
+    tab.point_at(role(:img, "The table"), 850.0, 330.0)
+    wait(1s)
+    expect tab.count(css(".finger")) == 0 and tab.count(css(".gripping")) == 0
+    tab.pointer_up()
+  }
+
+  tab.click(css(".cup-1 .bowl"))
+  expect tab.value("Middle cup") == "58" and tilt(tab, "sunny") == 3.0
+  expect tab.count(css(".stage .locked")) == 5
+  for (x, y, to_x, to_y) in [(705.0, 315.0, 705.0, 290.0), (715.0, 480.0, 660.0, 480.0)] {
+    press_at(tab, x, y)
+    tab.point_at(role(:img, "The table"), to_x, to_y)
+    tab.pointer_up()
+  }
+
+  expect tab.value("Pivot") == "2" and text_at(tab, ".changes") == "2 changes, par 2"
+}
+
+test "no card, advice or hint in a set-up asks for what's locked" {
+  stands_back = each(false, true)
+  asks = [
+    "needs a dunk", "Push the beak", "fill", "Set out", "Drag my head", "Drag to tip", "Hold to",
+  ]
+  tab = open_page()
+  if stands_back { tab.click("Stand back") }
+  expect asks.count(ask => text_at(tab, ".cards, .advice, .stage").contains(ask)) >= 2
+  open_puzzle(tab, "Last drops")
+  if stands_back { tab.click("Stand back") }
+  expect not asks.any(ask => text_at(tab, ".cards, .advice, .stage").contains(ask))
+  expect tab.count(css(".coach")) == 0
+}
