@@ -1,5 +1,5 @@
 // Ways to read the page, for its tests.
-import test_tabs { BrowserTab, css, open_tab }
+import test_tabs { BrowserTab, css, open_tab, wait }
 
 // A low frame rate makes long waits quicker, and doesn't change what the birds do.
 pub fn open_page() -> BrowserTab {
@@ -12,6 +12,15 @@ pub fn open_puzzle(tab: BrowserTab, title: Str) {
   tab.click("Puzzles")
   tab.click(title)
 }
+
+// Runs a whole trial at 4×.
+pub fn run_trial(tab: BrowserTab) {
+  for button in ["4×", "Go"] { tab.click(button) }
+  wait(16s)
+}
+
+// Each bird's sips, from left to right.
+pub fn counts(tab: BrowserTab) -> Text { tab.texts(css(".counts strong")).join(" ") }
 
 pub fn text_at(tab: BrowserTab, selector: Str) -> Text { tab.texts(css(selector)).join(" | ") }
 

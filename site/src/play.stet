@@ -95,6 +95,17 @@ pub fn open(puzzle: Puzzle) {
   select(@seated[0])
 }
 
+pub fn go() {
+  gestures.release_all()
+  @tables.go()
+  clock.resume()
+}
+
+pub fn return_to_set_up() {
+  @tables.return_to_set_up()
+  @past = History()
+}
+
 pub fn leave() {
   gestures.release_all()
   kept = @waiting.take() else return
@@ -149,6 +160,8 @@ pub fn set_humidity(percent: Percent) { @tables.make(:set_humidity(percent)) }
 pub fn pour(cup: seats.CupNumber, percent: Percent) { @tables.make(:pour(cup, percent)) }
 
 fn tick() {
+  // A trial can end part of the way through a frame.
+  if not @tables.has_time() { return }
   @tables.tick()
   table = @tables.flock()
   for member in table.members {

@@ -137,3 +137,42 @@ test "a phone comes back to the cup that it was at, even if that has no birds" {
   wait(1s)
   expect tab.attribute(css(".stage"), "class") == before and tab.count(css(".at-cup-0")) == 0
 }
+
+test "the player's table comes back as it was, and plays on as if it had never been left" {
+  set_time_limit(120s)
+  var played_on = List<List<Text>>()
+  for leaves in [false, true] {
+    tab = open_page()
+    for button in ["Dunk", "Minty", "Jar", "¼×"] { tab.click(button) }
+    tab.type("Humidity", "55")
+
+    // At this rate, the last frame leaves part of a tick over.
+    tab.set_frame_rate(16)
+    wait(1s)
+    for button in ["4×", "Pause"] { tab.click(button) }
+    before = readings(tab)
+    if leaves {
+      open_puzzle(tab, "Monsoon")
+      tab.click("Go")
+      wait(1s)
+      expect helpers.counts(tab) == "1 1 1"
+      tab.click("1×")
+      wait(1s)
+      open_puzzle(tab, "Hurry up")
+      tab.click("How to play")
+      tab.click(role(:button, "Reset the table"))
+      tab.click("Leave")
+    }
+
+    expect readings(tab) == before and mood(tab, "minty") == "Under the jar"
+    expect text_at(tab, ".selected button") == "Minty"
+    expect tab.attribute("4×", "aria-pressed") == "true"
+    tab.click("Play")
+    wait(3s)
+    played_on.push(readings(tab))
+    expect readings(tab) != before
+    tab.close()
+  }
+
+  expect played_on[0] == played_on[1]
+}

@@ -16,6 +16,7 @@ pub view PuzzleList(on.close) {
               on.click={
                 play.open(puzzle)
                 on.close()
+                Window.focus("trial")
               }
             >
               {puzzle.title}
