@@ -47,6 +47,9 @@ dialog, .toast { border: 1px solid #4a3c75; background: #271d48 }
 .slider input { flex: 1; min-width: 0 }
 .slider:has(:disabled) { color: var(--faint) }
 
+.star { display: inline-flex; align-items: center; gap: 0.25rem; color: var(--brass) }
+.star svg { fill: currentColor }
+
 .paused { --motion: paused }
 
 @media (prefers-reduced-motion: reduce) { :root { --motion: paused } }

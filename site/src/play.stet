@@ -12,6 +12,7 @@ import ./rules/seats
 import ./rules/shape
 import ./rules/tables { Tables }
 import ./rules/water { Percent }
+import ./scores
 
 var first = Opening()
 var tables = Tables(@first.flock)
@@ -171,6 +172,10 @@ fn tick() {
   if history.is_due(table) {
     @past.record(table)
     notebook.look_at(table)
+  }
+
+  if @tables.attempt is some(attempt) and attempt.is_solved() {
+    scores.note_solved(attempt.puzzle, attempt.changes())
   }
 }
 

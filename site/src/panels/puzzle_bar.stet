@@ -1,4 +1,5 @@
 // The puzzle that's open, just above the birds: its goal, its trial and its verdict.
+import icons { Icon }
 import ../play
 import ../rules/attempt { Attempt }
 import ../rules/verdict
@@ -48,7 +49,12 @@ view Verdict(attempt: Attempt) {
 
   if shortfalls.is_empty() {
     <strong class="solved">"Solved"</strong>
-    " with {attempt.changes().with_noun("change", "changes")}."
+    " with {attempt.changes().with_noun("change", "changes")}. "
+    if attempt.puzzle.earns_star(attempt.changes()) {
+      <span class="star"><Icon name={icons.star}/>"That earns a star!"</span>
+    } else {
+      "For a star, do it with {attempt.puzzle.par}."
+    }
   } else {
     <strong>"Not yet"</strong>
     " {shortfalls.map(it => it.sentence()).join(" ")}"

@@ -17,7 +17,7 @@ test "Hurry up is 7 short by itself, and the fan solves it" {
   expect counts(tab) == "9" and verdict_of(tab) == "Not yet Rosa is 7 short."
   for button in ["Try again", "Fan"] { tab.click(button) }
   run_trial(tab)
-  expect counts(tab) == "20" and verdict_of(tab) == "Solved with 1 change."
+  expect counts(tab) == "20" and verdict_of(tab) == "Solved with 1 change. That earns a star!"
 }
 
 test "the countdown and the counts follow the table's own time, and then it all freezes" {
@@ -45,7 +45,7 @@ test "Try again keeps the set-up, with a dry bird, empty charts and the puzzle's
   tab.click("Fan")
   tab.type("Fan position", "450")
   run_trial(tab)
-  expect counts(tab) == "9" and verdict_of(tab) == "Solved with 2 changes."
+  expect counts(tab) == "9" and verdict_of(tab) == "Solved with 2 changes. That earns a star!"
   expect tab.value("Middle cup") == "53" and tab.count(css(".mark")) > 0
   tab.click("Try again")
   expect tab.value("Middle cup") == "58" and wetness(tab, "sunny") == "0% wet"
@@ -116,7 +116,8 @@ test "no speed, pause or meddling changes a trial, or the table after its verdic
   wait(2s)
   tab.click("4×")
   wait(13s)
-  expect counts(tab) == "0 7 8 9 11 20" and verdict_of(tab) == "Solved with 4 changes."
+  expect counts(tab) == "0 7 8 9 11 20"
+    and verdict_of(tab) == "Solved with 4 changes. That earns a star!"
   cards = text_at(tab, ".cards")
   meddle(tab)
   expect counts(tab) == "0 7 8 9 11 20" and text_at(tab, ".cards") == cards

@@ -15,6 +15,7 @@ li {
 
 li:hover { background: #3d2f6b }
 li p { margin: 0; color: var(--faint); font-size: 0.85rem; line-height: 1.35 }
+li .star { color: var(--brass) }
 li .goal { color: var(--foreground) }
 .record { flex: none; text-align: right }
 

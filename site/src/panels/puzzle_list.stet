@@ -1,7 +1,9 @@
 // The puzzles to choose from.
+import icons { Icon }
 import widgets/dialog
 import ../play
 import ../rules/puzzles { Puzzle }
+import ../scores
 
 pub view PuzzleList(on.close) {
   <dialog.Dialog aria-label="Puzzles to try" on.close={on.close()}>
@@ -24,10 +26,22 @@ pub view PuzzleList(on.close) {
             <p class="goal">{puzzle.goal}</p>
             <p>{puzzle.setting}</p>
           </div>
-          <p class="record">"Par {puzzle.par}"</p>
+          <Record puzzle={puzzle}/>
         </li>
       }
     </ul>
     <footer><button on.click={on.close()}>"Back to the birds"</button></footer>
   </dialog.Dialog>
+}
+
+view Record(puzzle: Puzzle) {
+  <div class="record">
+    <p>"Par {puzzle.par}"</p>
+    if scores.best(puzzle) is some(changes) {
+      <p>"Best: {changes.with_noun("change", "changes")}"</p>
+      if puzzle.earns_star(changes) { <p class="star"><Icon name={icons.star}/>"Star"</p> }
+    } else {
+      <p>"Unsolved"</p>
+    }
+  </div>
 }

@@ -1,4 +1,5 @@
 // The five puzzles: the table that each begins with, and how far a set-up is from that.
+import json { Json }
 import ./flock { Flock, Member, Name }
 import ./seats
 import ./water { Cup }
@@ -10,6 +11,11 @@ pub table Puzzle | title: Str   | par: Int | setting: Str                       
   monsoon        | "Monsoon"    | 2        | "Rosa, Mango and Sunny, at 80% humidity" | "At least 4 sips each"
   staircase      | "Staircase"  | 4        | "All six"                                | "Each sips more than the bird on its left"
 }
+
+pub Puzzle is Json
+
+// Whether solving it with this many changes earns a star.
+pub fn Puzzle.earns_star(self, changes: Int) -> Bool { changes <= @par }
 
 table has_bird(puzzle: Puzzle, name: Name) -> Bool {
   :hurry_up   | :rosa                     => true
