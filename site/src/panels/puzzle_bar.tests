@@ -146,3 +146,17 @@ test "a puzzle can be played from start to end by keyboard, and the focus is nev
   for key in ["tab", "enter"] { tab.press(key) }
   expect tab.is_focused("Puzzles") and tab.count(css(".puzzle")) == 0
 }
+
+test "the birds celebrate a solution until the next try, with stars if it earned one" {
+  (mango_pivot, fan_position, bursts, has_stars) =
+    each(("1", "435", 0, false), ("-3", "285", 2, false), ("1", "420", 2, true))
+  tab = open_page()
+  open_puzzle(tab, "In step")
+  slide_pivot(tab, "Mango", mango_pivot)
+  tab.click("Fan")
+  tab.type("Fan position", fan_position)
+  run_trial(tab)
+  expect tab.count(css(".celebration")) == bursts and (tab.count(css(".gold")) > 0) == has_stars
+  tab.click("Try again")
+  expect tab.count(css(".celebration")) == 0
+}

@@ -4,6 +4,7 @@ import ../gestures
 import ../play
 import ../rules/seats
 import ./backdrop { Backdrop }
+import ./celebration { Celebration }
 import ./coupe { Coupe }
 import ./fan { CeilingFan }
 import ./frame { pivot_y }
@@ -45,6 +46,7 @@ pub view Stage() {
           <Coupe cup={play.flock.cups[number]}/>
         </g>
       }
+      if play.attempt is some(attempt) and attempt.is_solved() { <Celebration attempt={attempt}/> }
       if play.flock.jar is some(jar) {
         <BellJar key={jar.over.name} jar={jar} member={play.flock.member(jar.over)}/>
       }
