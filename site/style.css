@@ -45,10 +45,16 @@ button[aria-pressed="true"]:not(.plain) {
 dialog, .toast { border: 1px solid #4a3c75; background: #271d48 }
 .slider { display: flex; align-items: center; gap: 0.6rem }
 .slider input { flex: 1; min-width: 0 }
-.slider:has(:disabled) { color: var(--faint) }
 
-.star { display: inline-flex; align-items: center; gap: 0.25rem; color: var(--brass) }
-.star svg { fill: currentColor }
+.star { color: var(--brass); white-space: nowrap }
+.star svg { margin-right: 0.25rem; fill: currentColor }
+
+/* What a puzzle has locked loses its color too. */
+.in-puzzle :is(button, input):disabled { filter: grayscale(1) }
+.in-puzzle .slider:has(:disabled) { color: var(--faint) }
+
+/* On a short, small screen the title makes way, so that a puzzle is in sight with its birds. */
+@media (height < 42rem) and (width < 70rem) { .in-puzzle > header hgroup { display: none } }
 
 .paused { --motion: paused }
 

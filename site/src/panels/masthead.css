@@ -25,6 +25,11 @@ p { margin: 0; color: var(--faint) }
 @media (width < 40rem) {
   h1 { font-size: 1.5rem }
   p { font-size: 0.85rem }
-  .controls { flex: 1; justify-content: space-between }
+  .controls { flex: 1; flex-wrap: wrap; justify-content: space-between; gap: 0.25rem }
   .score, .word { display: none }
+}
+
+@media (width < 24rem) {
+  #puzzles :global(svg) { display: none }
+  .controls button:not(.icon) { padding-inline: 0.55rem }
 }

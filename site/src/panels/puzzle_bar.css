@@ -16,7 +16,8 @@ h2 { margin: 0; color: var(--brass); font: 500 1.4rem/1.2 var(--font-heading) }
 p { margin: 0 }
 .goal { color: var(--foreground) }
 
-.counts { display: flex; gap: 0.9rem; margin: 0; padding: 0; list-style: none }
+.counts { display: flex; align-items: baseline; gap: 0.9rem; margin: 0; padding: 0; list-style: none }
+.counts::before { content: "Sips" / ""; color: var(--faint); font-size: 0.85rem }
 .counts li { margin: 0; color: var(--liquid); font-size: 0.85rem; white-space: nowrap }
 .counts strong { display: inline-block; min-width: 2ch; font-size: 1.15rem }
 
@@ -42,5 +43,7 @@ p { margin: 0 }
   .counts { flex-wrap: wrap; gap: 0 0.3rem }
   .counts li { font-size: 0.75rem }
   .counts strong { font-size: 0.9rem }
-  .changes { margin-right: auto }
+  .changes { margin-right: auto; white-space: normal }
+  .counts::before { content: none }
+  .controls { gap: 0.35rem }
 }

@@ -160,3 +160,21 @@ test "the birds celebrate a solution until the next try, with stars if it earned
   tab.click("Try again")
   expect tab.count(css(".celebration")) == 0
 }
+
+test "the goal, the countdown and Go are in sight with the birds, on a laptop and on a phone" {
+  set_time_limit(120s)
+  tab = open_page()
+  for (width, height) in [(1366, 650), (390, 700), (360, 560), (320, 560), (844, 390)] {
+    tab.resize(width, height)
+    open_puzzle(tab, "Staircase")
+    wait(1s)
+    expect not tab.overflows_horizontally(css("html"))
+    for part in [
+      ".goal", ".counts", ".changes", ".countdown", "#trial", ".rosa .eye", ".mango .foot",
+    ] {
+      box = tab.bounding_box(css(":is(.puzzle, .stage) {part}"))
+      expect box.x >= 0.0 and box.x + box.width <= F64(width)
+      expect box.y >= 0.0 and box.y + box.height <= F64(height)
+    }
+  }
+}

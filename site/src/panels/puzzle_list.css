@@ -1,5 +1,5 @@
 h2 { font: 500 1.4rem var(--font-heading) }
-ul { display: grid; gap: 0.4rem; margin: 0 0 0.9rem; padding: 0; list-style: none }
+ul { display: grid; gap: 0.4rem; margin: 0; padding: 0; list-style: none }
 
 li {
   position: relative;
