@@ -77,3 +77,12 @@ test "a hurried Skye has one splash and one chime for each dot" {
   dots = tab.count(css(".lane.skye .mark.sip"))
   expect dots >= 8 and splashes == dots and heard().count(it => it == 659.25) == dots
 }
+
+test "each sip of a trial rings once, and the table that waits is silent" {
+  tab = open_page()
+  helpers.open_puzzle(tab, "Hurry up")
+  tab.click("Chimes")
+  helpers.run_trial(tab)
+  wait(5s)
+  expect heard()[1..] == List.filled(9, 392.0)
+}

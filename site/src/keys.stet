@@ -30,6 +30,13 @@ pub const commands: List<Command<Shortcut>> = [
   Command { id: :pause, label: "Pause or play", keys: "p" },
 ]
 
+// The commands that aren't locked, for the help to list.
+pub live usable = commands.filter(command => match command.id {
+  :dunk | :flick | :tip_forward | :tip_back | :let_go | :warm => play.can_handle
+  :fan | :jar => play.can_arrange
+  :previous | :next | :pause => true
+})
+
 const degrees_per_press = 5.0
 
 var listener = shortcuts.Listener()

@@ -68,3 +68,18 @@ test "no card, advice or hint in a set-up asks for what's locked" {
   expect not asks.any(ask => text_at(tab, ".cards, .advice, .stage").contains(ask))
   expect tab.count(css(".coach")) == 0
 }
+
+test "the help covers puzzles, and in one it lists only the keys that aren't locked" {
+  tab = open_page()
+  tab.click("How to play")
+  expect tab.has_text(css("dialog"), "Puzzles give you a goal")
+    and tab.count(css("dialog dt")) == 11
+  expect tab.has_text(css("dialog"), "Drag a head")
+  tab.click("Back to the birds")
+  open_puzzle(tab, "Monsoon")
+  tab.click("How to play")
+  expect tab.has_text(css("dialog"), "Before Go") and tab.count(css("dialog dt")) == 5
+  expect not tab.has_text(css("dialog"), "Drag a head")
+  for button in ["Back to the birds", "Go", "How to play"] { tab.click(button) }
+  expect tab.count(css("dialog dt")) == 3
+}

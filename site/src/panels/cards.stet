@@ -16,7 +16,7 @@ pub view Cards() {
         } else if play.can_handle {
           <Vacancy seat={seat}/>
         } else {
-          <p class="vacancy locked"><Icon name={icons.lock}/>"Empty seat"</p>
+          <p class="vacancy locked"><Icon name={icons.lock}/>"No extra birds"</p>
         }
       </li>
     }
