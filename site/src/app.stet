@@ -19,7 +19,12 @@ view Page() {
   // next.
   live table = play.attempt?.puzzle
 
-  <main class="dark" class.in-puzzle={@table is not none} class.paused={not play.is_time_passing} on.keydown={keys.press(event)}>
+  <main
+    class="dark"
+    class.in-puzzle={@table is not none}
+    class.paused={not play.is_time_passing}
+    on.keydown={keys.press(event)}
+  >
     <Masthead/>
     if play.attempt is some(attempt) { <PuzzleBar attempt={attempt}/> }
     <Stage key={@table}/>

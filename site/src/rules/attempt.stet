@@ -1,5 +1,6 @@
 // A puzzle that's being played: the player's set-up, and the trial of it once Go is pressed.
-import ./flock { Flock, Move, Name }
+import ./bird
+import ./flock { Flock, Member, Move, Name }
 import ./puzzles { Puzzle }
 import ./ticks
 import ./verdict { Shortfall }
@@ -14,6 +15,81 @@ pub type Attempt {
   pub readonly puzzle: Puzzle,
   pub readonly set_up: Flock,
   pub readonly trial: Flock? = none,
+}
+  // Time stands still in a set-up, and a trial has at most 60 seconds of it.
+  claim @set_up.now == 0
+  claim if @trial is some(trial) { 0 <= trial.now <= 60 * ticks.per_second }
+  // A set-up's birds are dry and drained, with no hand or finger on them and no nod to their names.
+  claim every member in @set_up.members {
+    member.bird.felt.water == 0
+      and member.bird.liquid.belly == 1000
+      and member.bird.hand == :away
+      and not member.bird.is_warmed
+      and member.diary.nods.is_empty()
+  }
+  // At every moment, a trial is what its set-up and that much time make it, and nothing else.
+  claim if @trial is some(trial) { identical(trial, played(@set_up, trial.now)) }
+  // What a puzzle locks stays as it was given.
+  claim every pub method {
+    @puzzle == old @puzzle
+      and @set_up.cups == old @set_up.cups
+      and @set_up.humidity == old @set_up.humidity
+      and every i, member in @set_up.members { is_only_arranged(old @set_up.members[i], member) }
+  }
+  // No trial changes the set-up that it began from.
+  claim every pub method {
+    if old @trial is not none or @trial is not none { identical(@set_up, old @set_up) }
+  }
+
+// Whether a bird is the same but for its notch, its stance and which seat it has.
+spec fn is_only_arranged(before: Member, after: Member) -> Bool {
+  var put_back = after.bird
+  put_back.pivot = before.bird.pivot
+  put_back.stance = before.bird.stance
+  identical(put_back, before.bird)
+    and after.diary == before.diary
+    and (after.seat is none) == (before.seat is none)
+}
+
+// A set-up that has been dunked, and then left alone for this many ticks.
+spec fn played(set_up: Flock, tick_count: Int) -> Flock {
+  if tick_count <= 0 { dunked(set_up) } else { ticked(played(set_up, tick_count - 1)) }
+}
+
+fn ticked(take flock: Flock) -> Flock {
+  flock.tick()
+  flock
+}
+
+// A dunk is only a push on the head, which a bird in the box or under the jar doesn't get.
+spec fn is_dunked(set_up: Flock, before: Member, after: Member) -> Bool {
+  is_in_reach = before.seat is not none and set_up.jar?.over != before.name
+  after.bird.liquid == before.bird.liquid
+    and after.bird.felt == before.bird.felt
+    and if is_in_reach { after.bird.hand is :dunking(_) } else { identical(after, before) }
+}
+
+fn dunked(set_up: Flock) -> Flock {
+  claim result.now == set_up.now and result.cups == set_up.cups
+  claim every i, before in set_up.members { is_dunked(set_up, before, result.members[i]) }
+
+  var flock = set_up
+  for at, name in Name.all {
+    invariant flock.now == set_up.now
+      and flock.cups == set_up.cups
+      and identical(flock.jar, set_up.jar)
+    invariant every i, before in set_up.members {
+      if i < at {
+        is_dunked(set_up, before, flock.members[i])
+      } else {
+        identical(flock.members[i], before)
+      }
+    }
+
+    flock.touch(name, :dunk)
+  }
+
+  flock
 }
 
 pub fn Attempt.new(puzzle: Puzzle) -> Attempt { Attempt { puzzle, set_up: puzzle.own_table() } }
@@ -35,6 +111,8 @@ pub fn Attempt.seconds_left(self) -> Int { (trial_ticks - @flock().now).ceil_div
 
 // Returns none until there's a verdict, and then an empty list if the puzzle is solved.
 pub fn Attempt.shortfalls(self) -> List<Shortfall>? {
+  claim (result is not none) == (@trial?.now == 60 * ticks.per_second)
+
   if @phase() != :finished { return none }
   verdict.shortfalls(@puzzle, verdict.counts_on(@flock()))
 }
@@ -51,18 +129,32 @@ pub fn Attempt.allows(self, move: Move) -> Bool {
 }
 
 pub fn Attempt.make(edit self, move: Move) {
+  claim if old @trial is not none { identical(self, old self) } else { @trial is none }
+
   if @allows(move) { @set_up.make(move) }
 }
 
 pub fn Attempt.go(edit self) {
-  if @trial is not none { return }
-  var trial = @set_up
-  for name in Name.all { trial.touch(name, :dunk) }
-  @trial = trial
+  claim @trial?.now == (old @trial?.now else 0)
+
+  if @trial is none { @trial = dunked(@set_up) }
 }
 
 pub fn Attempt.tick(edit self) {
+  // A trial runs on until its time is up, by the same rules as any table.
+  claim if old @trial is some(before) and before.now < 60 * ticks.per_second {
+    @trial is some(after) and after.now == before.now + 1 and every i, member in before.members {
+      bird.keeps_rules(member.bird, after.members[i].bird, before.cup_for(member))
+    }
+  } else {
+    identical(self, old self)
+  }
+
   if @phase() == :running and edit @trial is some(trial) { trial.tick() }
 }
 
-pub fn Attempt.return_to_set_up(edit self) { @trial = none }
+pub fn Attempt.return_to_set_up(edit self) {
+  claim @trial is none
+
+  @trial = none
+}

@@ -45,6 +45,11 @@ pub fn shortfalls(puzzle: Puzzle, counts: [Count]) -> List<Shortfall> {
   least = least_sips(puzzle)
   var found = List<Shortfall>()
   for i, count in counts {
+    invariant found.is_empty() == every j in 0..i {
+      counts[j].sips >= least
+        and (puzzle != :staircase or j == 0 or counts[j].sips > counts[j - 1].sips)
+    }
+
     if count.sips < least {
       found.push(:too_few(count.name, missing: least - count.sips))
     }
