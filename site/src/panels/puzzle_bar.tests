@@ -178,3 +178,25 @@ test "the goal, the countdown and Go are in sight with the birds, on a laptop an
     }
   }
 }
+
+test "Monsoon stifles every bird, until a lower pivot and the fan earn its star" {
+  tab = open_page()
+  open_puzzle(tab, "Monsoon")
+  run_trial(tab)
+  expect counts(tab) == "1 1 1"
+  expect verdict_of(tab) == "Not yet Rosa is 3 short. Mango is 3 short. Sunny is 3 short."
+  expect text_at(tab, ".advice") == "Rosa The air is too damp for the head to cool."
+  tab.click("Try again")
+  slide_pivot(tab, "Rosa", "-3")
+  for button in ["Mango", "Fan"] { tab.click(button) }
+  run_trial(tab)
+  expect counts(tab) == "4 8 4" and verdict_of(tab) == "Solved with 2 changes. That earns a star!"
+}
+
+test "random play from a puzzle breaks nothing" {
+  set_time_limit(120s)
+  tab = open_page()
+  open_puzzle(tab, "Staircase")
+  if each(false, true) { tab.click("Go") }
+  tab.run_random_steps(40)
+}
