@@ -2,7 +2,7 @@
 
 Six glass dipping birds share three cups by a lagoon. A wet head cools, the liquid climbs the neck,
 and the bird tips, drinks and drains. Each one shows its liquid and its temperatures as it finds a
-rhythm or slowly stops, and nine field notes give you things to try.
+rhythm or slowly stops, and nine field notes and five puzzles give you things to try.
 
 | To | In the picture | Key |
 |-|-|-|
@@ -17,7 +17,8 @@ rhythm or slowly stops, and nine field notes give you things to try.
 | Fill a cup | Click it | |
 
 All but the hold have a button or a slider too. You can also change the room's humidity, slow time down
-or speed it up, and turn on a chime for each sip. The browser keeps your field notes, but not the table.
+or speed it up, and turn on a chime for each sip. The browser keeps your field notes and your best at
+each puzzle, but not the table.
 
 It's a web page of HTML and SVG, written in Stet. Stet's pages are experimental, and this one has been
 tried only in Chromium. It needs Node 22.15 or later to run or test.
@@ -47,8 +48,8 @@ Press Puzzles, and pick any of these. You set the table, press Go, and keep your
   look around, but nothing that you do changes the table, so a set-up always gives the same counts.
 - **The verdict** is "Solved" or "Not yet", with what fell short. Solving it at par or under earns a star.
   The browser keeps your fewest changes and your star, and no later trial takes them away.
-- **Going back.** Stop and "Try again" return to your set-up, and "Reset the table" to the puzzle's own.
-  Your own table waits with no time passing, and Leave brings it back exactly as it was.
+- **Going back.** Stop and "Try again" return to your set-up, and "Reset the table", in the help, to the
+  puzzle's own. Your own table waits with no time passing, and Leave brings it back exactly as it was.
 
 ## The rules, and what's proved
 
@@ -77,10 +78,26 @@ These are proved too:
 - No two birds share a seat, the jar is always over a seated bird, and time changes no bird's seat, stance
   or pivot.
 
+And these are proved of puzzles, where the three rules above hold too:
+
+- At every moment, a trial's table is just what its set-up, the dunk and that much time make it. No move
+  changes it, and no trial changes the set-up. The dunk pushes the head of each seated bird that isn't
+  under the jar, and wets nothing by itself.
+- A trial runs on until exactly 60 seconds, and then freezes. There's a verdict only then.
+- In a set-up, no time passes and the birds are dry, drained and untouched. No move changes the cups, the
+  humidity or which birds are out, or anything about a bird but its notch, its seat and its stance.
+- For any counts, nothing is said to fall short just when they meet the goal. Counting the sips, and the
+  words for what fell short, are only tested.
+- Opening a puzzle, playing it and leaving it change none of your own table's birds, cups, fan, jar, air or
+  time. That its charts, selection, speed and pause come back too is only tested.
+- Noting a solution keeps the fewer of the old and the new changes, and takes away no star. Counting the
+  changes, noting only a solved trial and saving it in the browser are only tested.
+
 ### Where the proofs stop
 
 They're about the model in site/src/rules, and not about what's drawn, or which touch a control sends.
-"Reset the table" puts a whole new flock in place, so the rules about change don't reach across it.
+"Reset the table" puts a whole new flock in place, so the rules about change don't reach across it. Nor do
+they reach across opening a puzzle, leaving it or going back to a set-up, which each show another flock.
 
 The model rounds a bird's tilt toward upright, to a whole degree, so a bird is drawn up to a degree further
 over than the rules take it to be. At that whole degree, it's proved that the beak's tip, the neck's end
@@ -103,6 +120,9 @@ bird's or a cup's shape has to be made there too.
   clear of the cup, wholly in sight, and over its own bird but not the one across the cup.
 - The cards, the charts, the field notes, the keys and the phone's layout. Each drag has a way to do the
   same by keyboard.
+- Each puzzle's own table, and the counts for the set-ups that solve it. That what's locked looks locked and
+  isn't advised, that no drag carries over from one table to another, and that the goal, the countdown and
+  Go are in sight with the birds, from a laptop down to a phone that's 320 wide.
 - The gestures, including that every grip ends when the window loses the focus, or when a press or a
   move shows that its release went missing.
 - That each sip asks for its bird's chime once, and only while the chimes are on.
@@ -128,16 +148,20 @@ Indexes, sums and ranges that the compiler can't prove safe are checked as the p
 - Sips that come while the browser refuses sound aren't saved up. When it's allowed again, only the notes
   from the last second of asking ring.
 - A bird stands either close to its cup or a step back. One that's put away goes on drying in the box.
+- A puzzle opens at the speed you had, with its leftmost bird selected and the fan over the middle cup.
+  "Reset the table" goes back to 1× there too, and ends any trial with no verdict.
+- A hand that's on a bird in the picture lets go as a puzzle opens. A hold by key, and Warm, wait with the table.
+- Only a solved trial counts toward your fewest changes. Any solution gets confetti, and a star adds stars.
 - The physics is tuned to be good to watch. It has the real toy's causes and effects, but not its numbers.
 
 ## The code
 
 | In site/src | What's there |
 |-|-|
-| rules/ | The simulation and its claims, with no vars or views. Start with liquid, water, bird and flock. |
+| rules/ | The simulation and its claims, with no vars or views. Start with liquid, water, bird and flock, and for puzzles with attempt. |
 | scene/ | The SVG drawing, which takes the beak's tip, the neck's end and the water's level from the rules. |
-| panels/ | The cards, tools, charts and notes around it. |
-| The top | The page's state: the table, the clock, gestures, keys, chimes, notes and the phone's camera. |
+| panels/ | The cards, tools, charts, notes and puzzles around it. |
+| The top | The page's state: the table, the clock, gestures, keys, chimes, notes, scores and the phone's camera. |
 
 The page uses Stet's look, icons, dialog, toasts and shortcuts. It leaves out these parts:
 
@@ -146,3 +170,4 @@ The page uses Stet's look, icons, dialog, toasts and shortcuts. It leaves out th
 - widgets/tabs switches between panels, and a phone's cup buttons only pan one picture.
 - widgets/tooltips would put a box beside parts that are always moving, so those have SVG titles.
 - extra/data_table is for rows, and each bird's readings are on a card that stands below its seat.
+  The puzzles are five choices to press, with nothing to sort or filter, so they're a plain list.
