@@ -86,8 +86,8 @@ And these are proved of puzzles, where the three rules above hold too:
 - A trial runs on until exactly 60 seconds, and then freezes. There's a verdict only then.
 - In a set-up, no time passes and the birds are dry, drained and untouched. No move changes the cups, the
   humidity or which birds are out, or anything about a bird but its notch, its seat and its stance.
-- For any counts, nothing is said to fall short just when they meet the goal. Counting the sips, and the
-  words for what fell short, are only tested.
+- Counts that meet the goal have no shortfall, and any others have at least one. Counting the sips, which
+  shortfalls are named and the verdict's words are only tested.
 - Opening a puzzle, playing it and leaving it change none of your own table's birds, cups, fan, jar, air or
   time. That its charts, selection, speed and pause come back too is only tested.
 - Noting a solution keeps the fewer of the old and the new changes, and takes away no star. Counting the
