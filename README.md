@@ -10,6 +10,7 @@ rhythm or slowly stops, and nine field notes and five puzzles give you things to
 | Hold it at a tilt | Drag its head | `.` and `,`, then L to let go |
 | Flick a bird | Click its head | F |
 | Warm it | Hold its belly | W |
+| Give it a fresh start | Press Towel | T |
 | Slide its pivot | Drag the brass pin up or down | |
 | Step it back, or change its seat | Drag its legs | |
 | Fan it | Click the fan, and drag it along its rail | B |
@@ -27,6 +28,21 @@ tried only in Chromium. It needs Node 22.15 or later to run or test.
     stet test           # runs the tests, and with --scripts listens to the chimes
     stet prove          # proves the claims
     stet release        # writes the site to site/dist
+
+## The towel
+
+Towel gives the selected bird a fresh start. It takes at most five seconds of the table's time, while her
+card says "Being toweled". Then she's upright and dry, with all her liquid in her belly and both bulbs at
+22.0 °C, and she stays so until you do something to her. She keeps her seat, stance, pivot and chart.
+
+- **It bows her first, if any liquid has climbed,** since only a full bow empties the neck (rule 2, below).
+  If that takes her beak into the water, it's a sip like a dunk's, with its dot and its chime, and costs
+  her cup about 2% at most. Then the towel stands her up and rubs her dry.
+- It ends Warm and any hold on her, and starts a paused table. It's locked under the jar and in a puzzle.
+- Pressing it again while it works changes nothing, though it does end a pause.
+- If you dunk, flick, hold, warm, cover or put away that bird, it stops where it has got to. It goes on if
+  you slide her pivot, move her, fan her or select another bird, so you can towel several at once.
+- It touches no other bird, and leaves the fan, the jar and the humidity as they are.
 
 ## Puzzles
 
