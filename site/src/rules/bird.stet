@@ -9,14 +9,27 @@ import ./water { Cup, Felt, Stance }
 const dunk_ticks = 220
 const flick_speed = 190.0
 
+// How long the towel takes to bow a bird, and to stand her up and rub her dry.
+const bowing_ticks = 160
+const rubbing_ticks = 500
+
+// In between, this many units drain in each tick.
+const towel_drain = 2
+
 // Humidity runs from 0 for dry air to 1 for saturated, and breeze from 0 for still air to 1.
 pub data Air { humidity: F64, breeze: F64 = 0.0 }
 
 // The units of water a second that well soaked felt loses.
 pub fn Air.thirst(self) -> F64 { 30.0 * (1.0 - @humidity) * (1.0 + 1.6 * @breeze) }
 
+type BowingTicks = Int where 0 <= it <= bowing_ticks
+type RubbingTicks = Int where 1 <= it <= rubbing_ticks
+
+// The ticks that are left of each part of the towel's work.
+pub data Towel { bowing: BowingTicks = bowing_ticks, rubbing: RubbingTicks = rubbing_ticks }
+
 // What the player's hand is doing to the head.
-pub type Hand = away | holding(Degrees) | dunking(ticks_left: Int)
+pub type Hand = away | holding(Degrees) | dunking(ticks_left: Int) | toweling(Towel)
 
 // Other files can't write `liquid` or `felt`, which change only in `Bird.tick`.
 pub type Bird {
@@ -42,7 +55,10 @@ pub fn Bird.pose(self) -> Pose {
 
 pub fn Bird.is_uncovered(self) -> Bool { @liquid.is_uncovered(@pose()) }
 
+pub fn Bird.is_toweled(self) -> Bool { @hand is :toweling(_) }
+
 pub fn Bird.is_climbing(self) -> Bool {
+  if @is_toweled() { return false }
   not @is_uncovered() and @liquid.head < liquid.head_capacity and @flow_rate() > 2.0
 }
 
@@ -53,15 +69,20 @@ pub fn Bird.flick(edit self) {
 
 pub fn Bird.dunk(edit self) { @hand = :dunking(dunk_ticks) }
 
+pub fn Bird.towel(edit self) {
+  if not @is_toweled() { @hand = :toweling(Towel {}) }
+  @is_warmed = false
+}
+
 pub fn Bird.leave_alone(edit self) {
   @hand = :away
   @is_warmed = false
 }
 
 // The units of water a second that the head is losing. Felt that's nearly dry or very cold loses
-// less.
+// less, and under the towel none goes to the air.
 pub fn Bird.evaporation(self, air: Air) -> F64 {
-  if @felt.water == 0 { return 0.0 }
+  if @felt.water == 0 or @is_toweled() { return 0.0 }
   dampness = min(0.3 + F64(@felt.water) / 500.0, 1.0)
   air.thirst() * dampness * @warmth.volatility() * (1.0 + @swing.speed.abs() / 400.0)
 }
@@ -92,23 +113,57 @@ pub fn Bird.tick(edit self, edit cup: Cup, air: Air) {
     cup.water < old cup.water and @felt.water > 0
   }
 
-  @move()
+  match @hand {
+    :away => {
+      @swing.fall(@liquid, @pivot)
+      @run_in(air)
+    }
+    :holding(degrees) => {
+      @swing.follow(degrees)
+      @run_in(air)
+    }
+    :dunking(ticks_left) => {
+      @swing.follow(shape.furthest_forward)
+      @hand = if ticks_left > 1 { :dunking(ticks_left - 1) } else { :away }
+      @run_in(air)
+    }
+    :toweling(towel) => if @liquid.raised() > 0 { @tip_out(towel) } else { @rub(towel) }
+  }
+
+  @felt.soak(edit cup, @pose(), @stance)
+}
+
+// Heat, liquid and vapor move as the air and the bird's tilt have them do.
+fn Bird.run_in(edit self, air: Air) {
   evaporation = @evaporation(air)
   @warmth.exchange(evaporation, @is_warmed)
   if @is_uncovered() { @warmth.mix() }
   @liquid.flow(@pose(), @climb.units(@flow_rate()))
   @felt.dry(@vapor.units(evaporation))
-  @felt.soak(edit cup, @pose(), @stance)
 }
 
-fn Bird.move(edit self) {
-  match @hand {
-    :away => @swing.fall(@liquid, @pivot)
-    :holding(degrees) => @swing.follow(degrees)
-    :dunking(ticks_left) => {
-      @swing.follow(shape.furthest_forward)
-      @hand = if ticks_left > 1 { :dunking(ticks_left - 1) } else { :away }
-    }
+// Even the towel can only drain a neck by tilting it, and the last drops take a full bow.
+fn Bird.tip_out(edit self, towel: Towel) {
+  if towel.bowing > 0 {
+    @swing.follow(shape.furthest_forward)
+    @hand = :toweling(Towel { ..towel, bowing: towel.bowing - 1 })
+  } else {
+    @swing = Swing { tilt: F64(shape.furthest_forward) }
+  }
+
+  @warmth.settle()
+  if @is_uncovered() { @liquid.flow(@pose(), towel_drain) }
+}
+
+fn Bird.rub(edit self, towel: Towel) {
+  @felt.dry(@felt.water.ceil_div(towel.rubbing))
+  if towel.rubbing > 1 {
+    @swing.follow(Swing {}.degrees())
+    @warmth.settle()
+    @hand = :toweling(Towel { ..towel, rubbing: towel.rubbing - 1 })
+  } else {
+    // She's all but there by now. Making it exact gives every bird the very same start.
+    self = Bird { liquid: @liquid, felt: @felt, pivot: @pivot, stance: @stance }
   }
 }
 

@@ -121,3 +121,55 @@ test "in the harshest air, however it's handled, a bird stays between freezing a
     }
   }
 }
+
+// Towels a bird to the end, and checks on the way that nothing about her jumps or climbs.
+fn towel_off(edit bird: Bird, edit cup: Cup, air: Air) {
+  bird.towel()
+  for _ in 0..5 * ticks.per_second {
+    was = copy bird
+    bird.tick(edit cup, air)
+    expect (bird.swing.tilt - was.swing.tilt).abs() < 2.01
+    expect (bird.warmth.head - was.warmth.head).abs() < 0.35
+    expect (bird.warmth.belly - was.warmth.belly).abs() < 0.35
+    expect 0 <= bird.liquid.belly - was.liquid.belly <= 2 and was.felt.water - bird.felt.water <= 3
+    if not bird.is_toweled() { return }
+    expect not bird.is_climbing() and bird.evaporation(air) == 0.0
+  }
+
+  panic("the towel is still at work after five seconds")
+}
+
+test "the towel leaves any bird as new within five seconds, and takes about a beakful at most" {
+  (pivot, stance) = (each(-5..=5), each(Stance.all))
+  air = each(parching_air, ordinary_air, Air { humidity: 1.0 })
+  for hand in [Hand.away, Hand.holding(-35), Hand.holding(80)] {
+    for is_warmed in [false, true] {
+      var bird = wet_bird(pivot), cup = Cup {}
+      (bird.stance, bird.hand, bird.is_warmed) = (stance, hand, is_warmed)
+      _ = bows(edit bird, edit cup, air, 8)
+      cup = Cup {}
+      towel_off(edit bird, edit cup, air)
+      expect bird == Bird { pivot, stance } and cup.water > 48_000 - 1100
+    }
+  }
+}
+
+test "a dry bird with a full head is emptied by a bow, whether or not that reaches the water" {
+  (water, least, most) = each((48_000, 1000, 1100), (24_000, 0, 0))
+  var bird = Bird { hand: :holding(-35), is_warmed: true }, cup = Cup { water }
+  _ = bows(edit bird, edit cup, ordinary_air, 20)
+  expect bird.liquid.head == 200 and bird.felt.water == 0
+  towel_off(edit bird, edit cup, ordinary_air)
+  expect bird == Bird() and least <= water - cup.water <= most
+}
+
+test "a toweled bird stays dry and upright, at every notch and in any air" {
+  var bird = wet_bird(each(-5..=5)), cup = Cup {}
+  air = each(parching_air, Air { humidity: 1.0 })
+  towel_off(edit bird, edit cup, air)
+  for _ in 0..120 * ticks.per_second {
+    bird.tick(edit cup, air)
+    expect 0.0 < bird.swing.tilt < 8.0 and bird.felt.water == 0 and bird.liquid.belly == 1000
+    expect bird.warmth == Warmth { head: 22.0, belly: 22.0 }
+  }
+}

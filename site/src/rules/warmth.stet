@@ -11,6 +11,7 @@ const chill_per_unit = 0.045
 const pull_of_room = 0.11
 const pull_of_finger = 0.17
 const pull_of_mixing = 5.0
+const pull_of_towel = 3.0
 
 pub data Warmth { head: F64 = room, belly: F64 = room }
 
@@ -36,6 +37,12 @@ pub fn Warmth.mix(edit self) {
   shared = @gap() * pull_of_mixing * ticks.length
   @head += shared * 0.8
   @belly -= shared * 0.2
+}
+
+// The towel brings both bulbs to the room's temperature.
+pub fn Warmth.settle(edit self) {
+  @head += (room - @head) * pull_of_towel * ticks.length
+  @belly += (room - @belly) * pull_of_towel * ticks.length
 }
 
 // The coldest that steady evaporation can make a head, as degrees below the room.
