@@ -77,6 +77,7 @@ test "no hand, box, jug or weather changes a set-up" {
     :touch(:rosa, :flick),
     :touch(:rosa, :hold(70)),
     :touch(:rosa, :warm(true)),
+    :touch(:rosa, :towel),
     :touch(:rosa, :put_away),
     :touch(:violet, :place(5, :close)),
     :set_humidity(0),

@@ -74,6 +74,11 @@ pub fn Bird.towel(edit self) {
   @is_warmed = false
 }
 
+pub fn Bird.set_warmed(edit self, is_on: Bool) {
+  if is_on and @is_toweled() { @hand = :away }
+  @is_warmed = is_on
+}
+
 pub fn Bird.leave_alone(edit self) {
   @hand = :away
   @is_warmed = false

@@ -37,6 +37,7 @@ pub type Touch =
   | hold(Degrees)
   | let_go
   | warm(is_on: Bool)
+  | towel
   | slide_pivot(Pivot)
   | place(Seat, Stance)
   | put_away
@@ -195,7 +196,8 @@ pub fn Flock.touch(edit self, name: Name, touch: Touch) {
     }
     :hold(tilt) => member.bird.hand = :holding(tilt)
     :let_go => if member.bird.hand is :holding(_) { member.bird.hand = :away }
-    :warm(is_on) => member.bird.is_warmed = is_on
+    :warm(is_on) => member.bird.set_warmed(is_on)
+    :towel => member.bird.towel()
     :slide_pivot(pivot) => member.bird.pivot = pivot
     :place(seat, stance) => @place(name, seat, stance)
     :put_away => {

@@ -1,3 +1,4 @@
+import ./bird { Hand }
 import ./helpers { full_table, run }
 
 fn seating(flock: Flock) -> List<Seat?> { flock.members.map(it => it.seat) }
@@ -141,6 +142,105 @@ test "the jar fills with vapor, so its bird warms up while the next one stays co
   expect flock.member(:mango).bird.warmth.head < 21.0
 }
 
+// A table at which every bird was dunked five seconds ago, and so has a full neck.
+fn climbing() -> Flock {
+  var flock = full_table()
+  for name in Name.all { flock.touch(name, :dunk) }
+  run(edit flock, 5)
+  flock
+}
+
+// Rosa is bowing, draining or being rubbed, by how many ticks ago the towel came.
+fn toweled_for(tick_count: Int) -> Flock {
+  var flock = climbing()
+  flock.touch(:rosa, :towel)
+  for _ in 0..tick_count { flock.tick() }
+  expect flock.member(:rosa).bird.is_toweled()
+  flock
+}
+
+test "a hand, a finger, the jar or the box stops the towel where it has got to" {
+  var flock = toweled_for(each(0, 50, 170, 500))
+  was = copy flock.member(:rosa).bird
+  flock.touch(:rosa, each<Touch>(:dunk, :flick, :hold(0), :warm(true), :cover, :put_away))
+  rosa = copy flock.member(:rosa).bird
+  expect not rosa.is_toweled()
+  expect (rosa.liquid, rosa.felt, rosa.warmth, rosa.swing.tilt)
+    == (was.liquid, was.felt, was.warmth, was.swing.tilt)
+
+  // From here only the air dries her, at 18 units a second and a little more while she swings.
+  run(edit flock, 5)
+  expect flock.member(:rosa).bird.felt.water >= was.felt.water - 110 > 0
+}
+
+test "a second towel, or a release of a hand or finger that has gone, changes nothing" {
+  var flock = toweled_for(each(0, 50, 170, 500))
+  before = copy flock
+  flock.touch(:rosa, each<Touch>(:towel, :let_go, :warm(false)))
+  expect flock == before
+}
+
+test "the towel goes on when its bird is moved, rebalanced or traded" {
+  var flock = toweled_for(each(0, 50, 170, 500))
+  (move, pivot, stance) = each<(Move, Pivot, Stance)>(
+    (:touch(:rosa, :slide_pivot(-5)), -5, :close),
+    (:touch(:rosa, :place(4, :back)), 0, :back),
+    (:touch(:skye, :place(0, :back)), 0, :close),
+  )
+  flock.make(move)
+  run(edit flock, 5)
+  var fresh = Bird()
+  (fresh.pivot, fresh.stance) = (pivot, stance)
+  rosa = flock.member(:rosa).bird
+  expect (rosa.liquid, rosa.felt, rosa.warmth) == (fresh.liquid, fresh.felt, fresh.warmth)
+  expect (rosa.pivot, rosa.stance, rosa.hand) == (pivot, stance, Hand.away)
+}
+
+test "the towel's bow is the player's, and there's none if no liquid has climbed" {
+  var flock = climbing()
+  flock.touch(:mango, :place(1, :back))
+  for name in [Name.rosa, :mango] { flock.touch(name, :towel) }
+  run(edit flock, 5)
+  for name in [Name.rosa, :mango] { flock.touch(name, :towel) }
+  cups = copy flock.cups
+  run(edit flock, 5)
+  expect flock.members[..2].map(it => it.diary.nods.map(nod => (nod.is_by_hand, nod.is_sip)))
+    == [[(true, true), (true, true)], [(true, true), (true, false)]]
+  expect flock.cups[0] == cups[0]
+}
+
+test "the other birds, the fan, the jar and the air go on as if there had been no towel" {
+  var plain = climbing()
+  plain.humidity = 55
+  plain.fan = Fan { x: 285, is_on: true }
+  plain.touch(:sunny, :cover)
+
+  // Standing back keeps Rosa's bows from lowering the cup that she shares with Mango.
+  plain.touch(:rosa, :place(0, :back))
+  var toweled = copy plain
+  toweled.touch(:rosa, :towel)
+  for _ in 0..10 {
+    run(edit plain, 1)
+    run(edit toweled, 1)
+    expect toweled.members[0] != plain.members[0] and toweled.members[1..] == plain.members[1..]
+    expect (toweled.fan, toweled.jar, toweled.humidity, toweled.cups)
+      == (plain.fan, plain.jar, plain.humidity, plain.cups)
+  }
+}
+
+test "two birds that are toweled at different points of their rhythms race from the same start" {
+  var flock = climbing()
+  flock.touch(:rosa, :towel)
+  run(edit flock, 7)
+  flock.touch(:mango, :towel)
+  run(edit flock, 20)
+  for name in [Name.rosa, :mango] { flock.touch(name, :dunk) }
+  run(edit flock, 40)
+  [rosa, mango] = flock.members[..2].map(it => it.diary.nods.filter(nod => not nod.is_by_hand))
+    else panic("there are two birds")
+  expect rosa.size == 5 and rosa == mango[mango.size - 5..]
+}
+
 type Pause = Int where 0 <= it <= 600
 
 type Step =
@@ -188,4 +288,11 @@ test "whatever the player does, the rules hold for the birds as they're drawn" (
 
     for _ in 0..100 { check_tick(edit flock) }
   }
+}
+
+test "the rules hold for six birds as they're drawn, while all are toweled at once" {
+  var flock = climbing()
+  for name in Name.all { flock.touch(name, :towel) }
+  for _ in 0..1000 { check_tick(edit flock) }
+  expect flock.members.all(it => it.bird.liquid.belly == 1000 and it.bird.felt.water == 0)
 }

@@ -24,6 +24,7 @@ pub fn is_dry_enough(air: Air, pivot: Pivot) -> Bool {
 const longest_sip_seconds = 4.0
 
 pub type Mood =
+  | toweled
   | in_hand
   | face_down
   | stifled(is_by_jar: Bool)
@@ -50,6 +51,7 @@ pub fn of(flock: Flock, member: Member) -> Mood {
   full_bow = Pose { degrees: shape.furthest_forward, pivot: bird.pivot }
   is_stuck = bird.pivot <= too_low and bird.pose() == full_bow
 
+  if bird.is_toweled() { return :toweled }
   if bird.hand != :away { return :in_hand }
   if is_stuck and member.diary.seconds_down(flock.now) > longest_sip_seconds { return :face_down }
   if bird.pivot >= too_high { return :too_steady }
@@ -63,6 +65,7 @@ pub fn of(flock: Flock, member: Member) -> Mood {
 
 pub fn Mood.summary(self) -> Text {
   match self {
+    :toweled => "Being toweled"
     :in_hand => "In your hand"
     :face_down => "Face down"
     :stifled(true) => "Stifled by the jar"
@@ -78,6 +81,7 @@ pub fn Mood.summary(self) -> Text {
 }
 
 pub table advice(mood: Mood) -> Str {
+  :toweled        => "Only a bow can empty her neck. Then she's stood up and rubbed dry, for a fresh start."
   :in_hand        => "The beak only gets wet if its tip goes under the water."
   :face_down      => "There's too much weight above the pivot to get up again. Slide the pivot up."
   :stifled(true)  => "The jar's air is too damp for the head to cool. Lift the jar."
@@ -114,4 +118,5 @@ pub table advice_in_puzzle(mood: Mood, phase: Phase) -> Str {
   :steady(_)          | _           => "Each sip pays for the next."
   :starting           | _           => "The wet head cools, and draws the liquid up the neck."
   :in_hand or :warmed | _           => advice(mood)
+  :toweled            | _           => advice(mood)
 }

@@ -1,3 +1,4 @@
+import ./flock { Touch }
 import ./helpers { full_table, run }
 import ./water { Cup }
 
@@ -118,4 +119,16 @@ test "once a trial has begun, no advice asks for anything to be done" {
   for mood in moods {
     expect not asks.any(ask => advice_in_puzzle(mood, phase).contains(ask))
   }
+}
+
+test "a bird is being toweled whatever else ails her, and then is dry" {
+  var flock = going()
+  flock.touch(:rosa, each<Touch>(:slide_pivot(-5), :warm(true), :hold(30), :dunk))
+  flock.humidity = each(40, 100)
+  run(edit flock, 15)
+  flock.touch(:rosa, :towel)
+  run(edit flock, 2)
+  expect rosa(flock) == "Being toweled"
+  run(edit flock, 3)
+  expect rosa(flock) == "Dry, and needs a dunk"
 }
