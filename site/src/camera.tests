@@ -68,6 +68,7 @@ test "whichever tool is used on a phone, the selected bird is in sight afterward
     ["Dunk"],
     ["Flick"],
     ["Warm"],
+    ["Towel"],
     ["Fan"],
     ["Jar"],
     ["Move left"],

@@ -10,6 +10,7 @@ pub type Shortcut =
   | tip_back
   | let_go
   | warm
+  | towel
   | fan
   | jar
   | previous
@@ -23,6 +24,7 @@ pub const commands: List<Command<Shortcut>> = [
   Command { id: :tip_back, label: "Hold the head further back", keys: "," },
   Command { id: :let_go, label: "Let go of the head", keys: "l" },
   Command { id: :warm, label: "Warm, or stop warming", keys: "w" },
+  Command { id: :towel, label: "Towel, for a fresh start", keys: "t" },
   Command { id: :fan, label: "Bring the fan, or stop it", keys: "b" },
   Command { id: :jar, label: "Lower or lift the jar", keys: "j" },
   Command { id: :previous, label: "Select the bird to the left", keys: "[" },
@@ -32,7 +34,7 @@ pub const commands: List<Command<Shortcut>> = [
 
 // The commands that aren't locked, for the help to list.
 pub live usable = commands.filter(command => match command.id {
-  :dunk | :flick | :tip_forward | :tip_back | :let_go | :warm => play.can_handle
+  :dunk | :flick | :tip_forward | :tip_back | :let_go | :warm | :towel => play.can_handle
   :fan | :jar => play.can_arrange
   :previous | :next | :pause => true
 })
@@ -54,6 +56,7 @@ pub fn press(event: KeyEvent) {
     (:tip_back, some(name)) => play.tip_further(name, -degrees_per_press)
     (:let_go, some(name)) => play.touch(name, :let_go)
     (:warm, some(name)) => play.toggle_warmth(name)
+    (:towel, some(name)) => play.touch(name, :towel)
     (:fan, some(name)) => play.toggle_fan_over(name)
     (:jar, some(name)) => play.toggle_jar(name)
     (:previous, some(name)) => play.select_beside(name, -1)

@@ -14,7 +14,7 @@ test "while setting up, time stands still and the hand's tools, the cups and the
   open_puzzle(tab, "Hurry up")
   wait(10s)
   for control in [
-    "Dunk", "Flick", "Warm", "Put away", "Humidity", "Left cup", "Middle cup", "Right cup",
+    "Dunk", "Flick", "Warm", "Towel", "Put away", "Humidity", "Left cup", "Middle cup", "Right cup",
   ] {
     expect tab.is_disabled(control)
   }
@@ -23,7 +23,7 @@ test "while setting up, time stands still and the hand's tools, the cups and the
     expect tab.is_enabled(control)
   }
 
-  for key in ["d", "f", "w", ".", ","] { tab.press(key) }
+  for key in ["d", "f", "w", "t", ".", ","] { tab.press(key) }
   wait(2s)
   expect wetness(tab, "rosa") == "0% wet"
     and tilt(tab, "rosa") == 3.0
@@ -73,7 +73,7 @@ test "the help covers puzzles, and in one it lists only the keys that aren't loc
   tab = open_page()
   tab.click("How to play")
   expect tab.has_text(css("dialog"), "Puzzles give you a goal")
-    and tab.count(css("dialog dt")) == 11
+    and tab.count(css("dialog dt")) == 12
   expect tab.has_text(css("dialog"), "Drag a head")
   tab.click("Back to the birds")
   open_puzzle(tab, "Monsoon")

@@ -123,7 +123,7 @@ pub fn touch(name: Name, how: Touch) {
   @tables.make(:touch(name, how))
 
   // These take time to show, so on a paused table they'd seem to do nothing.
-  if how is :dunk | :flick | :hold(_) | :warm(true) and not @flock.is_covered(name) {
+  if how is :dunk | :flick | :hold(_) | :warm(true) | :towel and not @flock.is_covered(name) {
     clock.resume()
   }
 }

@@ -37,6 +37,7 @@ view BirdTools(member: Member, seat: Seat) {
       <button aria-pressed={@bird.is_warmed} on.click={play.toggle_warmth(member.name)}>
         <Icon name={icons.pointer}/>"Warm"
       </button>
+      <button on.click={touch(:towel)}><Icon name={icons.towel_rack}/>"Towel"</button>
     </fieldset>
     <fieldset disabled={not play.can_arrange} aria-label="Air">
       <button

@@ -1,4 +1,4 @@
-// What's drawn around a bird: its vapor, its splash and the player's finger.
+// What's drawn around a bird: its vapor, its splash, and the player's finger and towel.
 import ../rules/bird { Bird }
 import ../rules/shape { head_center }
 import ../rules/water { Cup }
@@ -48,5 +48,20 @@ pub view Finger(at: Str) {
   <g class="finger" transform={at}>
     <path fill="url(#skin)" d="M -14 16 a 14 16 0 0 1 28 0 L 17 95 H -17 Z"/>
     <path class="nail" d="M -8 13 a 8 9 0 0 1 16 0 v 10 q -8 6 -16 0 Z"/>
+  </g>
+}
+
+// It lies over the head and along the neck, and turns with them, so a bow keeps it out of the cup.
+pub view Towel(is_rubbing: Bool) {
+  <g class="towel" transform="translate({head_center.ahead} {-head_center.up})">
+    <g class.rubbing={is_rubbing}>
+      <path class="cloth behind" d="M -18 -18 Q -50 -6 -58 58 L -26 64 L 0 -10 Z"/>
+      <path
+        class="cloth"
+        d="M 21 -14 Q 8 -31 -14 -24 Q -36 -14 -42 78 L 2 82 Q -4 30 0 6 Q 4 -10 21 -14 Z"
+      />
+      <path class="stripe" d="M -40 55 L -1 59 M -41 65 L 0 69"/>
+      <path class="fringe" d="M -42 81 L 2 85"/>
+    </g>
   </g>
 }

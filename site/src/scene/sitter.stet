@@ -1,4 +1,4 @@
-// A bird in its seat, with the places where it can be gripped and the finger that's on it.
+// A bird in its seat, with the places where it can be gripped and the finger or towel that's on it.
 import ../gestures { Part }
 import ../play
 import ../rules/flock { Member, Name }
@@ -7,7 +7,7 @@ import ../rules/opening
 import ../rules/seats { Seat }
 import ../rules/shape { belly_center }
 import ../rules/ticks
-import ./effects { Finger, Splash, Vapor }
+import ./effects { Finger, Splash, Towel, Vapor }
 import ./flamingo { Flamingo }
 import ./frame { leg_length, pivot_y }
 
@@ -25,7 +25,9 @@ pub view Sitter(member: Member, seat: Seat) {
       if @bird.is_warmed {
         <Finger at="translate(0 {-belly_center.up}) rotate(28) translate(0 30)"/>
       }
-      if @bird.hand != :away {
+      if @bird.is_toweled() {
+        <Towel is_rubbing={@bird.liquid.raised() == 0}/>
+      } else if @bird.hand != :away {
         <Finger at="translate(-8 -122) rotate(125) translate(0 10)"/>
       }
       <Handle

@@ -1,0 +1,137 @@
+// The towel on the page, from the press to the fresh start.
+import test_tabs { BrowserTab, css, wait }
+import ./helpers { counts, mood, open_page, open_puzzle, text_at, tilt, wetness }
+
+with test_tabs
+
+fn towels(tab: BrowserTab) -> Int { tab.count(css(".stage .towel")) }
+
+// Whether a bird is upright, with the numbers of one that has just been set out.
+fn is_fresh(tab: BrowserTab, bird: Str) -> Bool {
+  card = text_at(tab, ".bird-card.{bird} :is(.wetness, dl)")
+  card == "0% wet | Belly 1000 22.0 °C Neck 0 Head 0 22.0 °C" and 0.0 < tilt(tab, bird) < 8.0
+}
+
+fn soak_sunny(tab: BrowserTab) {
+  tab.type("Humidity", "100")
+  tab.click("Dunk")
+  wait(10s)
+  expect wetness(tab, "sunny") == "100% wet"
+}
+
+test "a soaked bird is toweled dry, stays so under the fan, and starts again with a dunk" {
+  set_time_limit(120s)
+  tab = open_page()
+  soak_sunny(tab)
+  expect mood(tab, "sunny") == "Stifled by damp air" and towels(tab) == 0
+  tab.click("Towel")
+  expect mood(tab, "sunny") == "Being toweled" and tab.is_visible(css(".stage .sunny .towel"))
+  expect tab.count(css(".finger")) == 0
+  wait(5s)
+  expect towels(tab) == 0
+    and mood(tab, "sunny") == "Dry, and needs a dunk"
+    and is_fresh(tab, "sunny")
+  expect tab.count(css(".lane.sunny .mark.sip")) == 1 and tab.value("Humidity") == "100"
+  tab.type("Humidity", "40")
+  tab.click("Fan")
+  for _ in 0..60 {
+    wait(1s)
+    expect is_fresh(tab, "sunny")
+  }
+
+  for button in ["Fan", "Dunk"] { tab.click(button) }
+  wait(40s)
+  expect mood(tab, "sunny") == "Sips every 7.1 s"
+}
+
+test "a bird that's face down is stood up, keeps her pivot, and stays up" {
+  set_time_limit(120s)
+  tab = open_page()
+  tab.type("Pivot", "-5")
+  soak_sunny(tab)
+  expect mood(tab, "sunny") == "Face down"
+  tab.press("t")
+  for pause in [5s, 1m] {
+    wait(pause)
+    expect is_fresh(tab, "sunny") and text_at(tab, ".notch") == "5 down"
+  }
+}
+
+test "the towel starts a paused table and ends a hold, and the other birds sip on" {
+  tab = open_page()
+  for key in [",", ",", ",", ",", "p"] { tab.press(key) }
+  expect mood(tab, "sunny") == "In your hand" and tab.is_visible("Play")
+  tab.press("t")
+  expect tab.is_visible("Pause")
+  wait(5s)
+  expect is_fresh(tab, "sunny") and tab.count(css(".finger")) == 0
+  expect tab.texts(css(".mood")) == [
+    "Sips every 7.1 s",
+    "Sips every 6.2 s",
+    "Dry, and needs a dunk",
+    "Sips every 8.0 s",
+    "Sips every 5.8 s",
+  ]
+}
+
+test "the jar locks the towel, and a dunk stops it" {
+  tab = open_page()
+  soak_sunny(tab)
+  tab.click("Jar")
+  expect tab.is_disabled("Towel")
+  tab.press("t")
+  wait(10s)
+  expect wetness(tab, "sunny") == "100% wet"
+  for button in ["Jar", "Towel"] { tab.click(button) }
+  expect towels(tab) == 1
+  tab.click("Dunk")
+  wait(10s)
+  expect wetness(tab, "sunny") == "100% wet" and towels(tab) == 0
+}
+
+test "two birds can be toweled at once" {
+  tab = open_page()
+  soak_sunny(tab)
+  for button in ["Set out Violet in seat 6", "Dunk"] { tab.click(button) }
+  wait(10s)
+  expect wetness(tab, "violet") == "100% wet"
+  for button in ["Towel", "Sunny", "Towel", "Towel"] { tab.click(button) }
+  expect towels(tab) == 2
+  wait(5s)
+  expect is_fresh(tab, "sunny") and is_fresh(tab, "violet")
+}
+
+test "a puzzle locks the towel, and one that's at work waits with the player's table" {
+  set_time_limit(120s)
+  tab = open_page()
+  soak_sunny(tab)
+  tab.click("Towel")
+  wait(each(0s, 1s))
+  card = text_at(tab, ".bird-card.sunny")
+  open_puzzle(tab, "Hurry up")
+  for button in ["4×", "Go"] {
+    tab.click(button)
+    tab.press("t")
+    expect tab.is_disabled("Towel") and towels(tab) == 0
+  }
+
+  wait(16s)
+  expect counts(tab) == "9"
+  tab.click("Leave")
+  expect text_at(tab, ".bird-card.sunny") == card and towels(tab) == 1
+  wait(5s)
+  expect is_fresh(tab, "sunny")
+}
+
+test "the towel ends Warm, and bows a bird whose liquid has climbed, which is a sip" {
+  tab = open_page()
+  tab.click("Warm")
+  wait(2s)
+  tab.click("Towel")
+  expect tab.attribute("Warm", "aria-pressed") == "false" and tab.count(css(".finger")) == 0
+  wait(500ms)
+  expect tilt(tab, "sunny") > 79.0 and mood(tab, "sunny") == "Being toweled"
+  wait(4500ms)
+  expect is_fresh(tab, "sunny") and tab.count(css(".lane.sunny .mark.sip")) == 1
+  expect text_at(tab, ".tally") == "0 of 9 discovered"
+}
