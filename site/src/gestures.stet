@@ -143,6 +143,13 @@ fn release(handle: Handle) {
   }
 }
 
+// Forgets any grip on a bird's head or belly, once the towel has taken her out of that hand.
+pub fn drop_holds_on(name: Name) {
+  @grips.retain(
+    (_, grip) => grip.handle != :bird(name, :head) and grip.handle != :bird(name, :belly)
+  )
+}
+
 pub fn release_all() {
   for _, grip in replace(edit @grips, Map<Int, Grip>()) { release(grip.handle) }
 }

@@ -227,3 +227,31 @@ test "whatever a drag does, the keyboard can do too" {
   wait(1s)
   expect state_of(tab) == dragged and dragged != untouched
 }
+
+test "the towel ends a grip on its bird, so the rest of that press doesn't stop it" {
+  set_time_limit(120s)
+  (x, y, drag) = each((715.0, 195.0, 0.0), (715.0, 195.0, 100.0), (700.0, 375.0, 0.0))
+  tab = open_page()
+  grab(tab, x, y)
+  tab.press("t")
+  expect tab.count(css(".gripping")) == 0
+  point(tab, x + drag, y)
+  tab.pointer_up()
+  expect mood(tab, "sunny") == "Being toweled"
+
+  // A new press does.
+  grab(tab, x, y)
+  expect tab.count(css(".towel")) == 0 and tab.count(css(".stage .finger")) == 1
+}
+
+test "the towel leaves a finger that's on another bird, and a drag of its own bird's pivot" {
+  tab = open_page()
+  tab.finger_down(role(:img, "The table"), 1010.0, 375.0)
+  grab(tab, 705.0, 315.0)
+  tab.press("t")
+  point(tab, 705.0, 290.0)
+  expect mood(tab, "sunny") == "Being toweled" and tab.value("Pivot") == "2"
+  expect mood(tab, "minty") == "Warmed by a finger"
+  tab.finger_up()
+  expect mood(tab, "minty") != "Warmed by a finger"
+}

@@ -121,11 +121,13 @@ pub fn touch(name: Name, how: Touch) {
   select(name)
   if not @tables.allows(:touch(name, how)) { return }
   @tables.make(:touch(name, how))
+  if @flock.is_covered(name) { return }
+
+  // The rest of a press that's under way would otherwise hold her again, or flick her.
+  if how == :towel { gestures.drop_holds_on(name) }
 
   // These take time to show, so on a paused table they'd seem to do nothing.
-  if how is :dunk | :flick | :hold(_) | :warm(true) | :towel and not @flock.is_covered(name) {
-    clock.resume()
-  }
+  if how is :dunk | :flick | :hold(_) | :warm(true) | :towel { clock.resume() }
 }
 
 pub fn hold_head(name: Name, tilt: F64) {
