@@ -135,3 +135,20 @@ test "the towel ends Warm, and bows a bird whose liquid has climbed, which is a 
   expect is_fresh(tab, "sunny") and tab.count(css(".lane.sunny .mark.sip")) == 1
   expect text_at(tab, ".tally") == "0 of 9 discovered"
 }
+
+test "on any phone, Towel is in a row with Dunk, Flick and Warm, and its label is whole" {
+  set_time_limit(120s)
+  tab = open_page()
+  for width in [320, 360, 390, 415, 416, 430, 639] {
+    tab.resize(width, 700)
+    var left = 0.0
+    for label in ["Dunk", "Flick", "Warm", "Towel"] {
+      box = tab.bounding_box(label)
+      expect box.y == tab.bounding_box("Dunk").y and left < box.x and box.width > 44.0
+      expect not tab.overflows_horizontally(label)
+      left = box.x + box.width
+    }
+
+    expect left < F64(width) and not tab.overflows_horizontally(css("html"))
+  }
+}

@@ -37,3 +37,9 @@ fieldset {
   .advice { min-height: 4.8em }
   fieldset, fieldset > :not(.icon, .notch) { flex-grow: 1 }
 }
+
+/* Each icon goes above its label, so that the hand's four buttons still share a row. */
+@media (width < 26rem) {
+  .by-hand { width: 100% }
+  .by-hand > button { flex: 1; flex-direction: column; gap: 0.1rem; padding: 0.3rem 0.25rem }
+}
