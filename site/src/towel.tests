@@ -152,3 +152,14 @@ test "on any phone, Towel is in a row with Dunk, Flick and Warm, and its label i
     expect left < F64(width) and not tab.overflows_horizontally(css("html"))
   }
 }
+
+test "the help covers the towel and its key, but not in a puzzle, where it's locked" {
+  tab = open_page()
+  tab.click("How to play")
+  expect tab.has_text(css("dialog"), "Press Towel for a fresh start")
+  expect tab.has_text(css("dialog dl"), "Towel, for a fresh start")
+  tab.click("Back to the birds")
+  open_puzzle(tab, "Hurry up")
+  tab.click("How to play")
+  expect not tab.has_text(css("dialog"), "Towel")
+}

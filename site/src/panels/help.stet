@@ -34,6 +34,7 @@ view OwnTable() {
     <li><strong>"Drag the legs"</strong>" to step back or change seats."</li>
     <li><strong>"Click the fan"</strong>" to switch it, or drag it along its rail."</li>
     <li><strong>"Click a cup"</strong>" to fill it, or the jar to lift it."</li>
+    <li><strong>"Press Towel"</strong>" for a fresh start: drained, dry and upright."</li>
   </ul>
   <p>
     <strong>"Puzzles"</strong>
