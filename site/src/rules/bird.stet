@@ -106,8 +106,32 @@ pub spec fn keeps_rules(before: Bird, after: Bird, cup: Cup) -> Bool {
     and (not is_wetter or is_drinking(after, cup))
 }
 
+// What the ticket means by a fresh start: just like a new bird, but for her pivot and stance.
+spec fn is_fresh(bird: Bird) -> Bool {
+  bird.felt.water == 0
+    and bird.liquid.belly == 1000
+    and bird.warmth == Warmth { head: 22.0, belly: 22.0 }
+    and bird.swing == Swing { tilt: 3.0, speed: 0.0 }
+    and identical(bird, Bird { pivot: bird.pivot, stance: bird.stance })
+}
+
+// The most ticks that the towel can still take, which is never more than five seconds' worth.
+spec fn towel_ticks_left(bird: Bird) -> Int {
+  claim 0 <= result <= 5 * ticks.per_second and (result > 0) == bird.is_toweled()
+
+  :toweling(towel) = bird.hand else return 0
+  towel.bowing + (bird.liquid.neck + bird.liquid.head + 1) / 2 + towel.rubbing
+}
+
+// Each tick brings the towel nearer to its end, and it ends only with a fresh bird.
+pub spec fn keeps_towel_rules(before: Bird, after: Bird) -> Bool {
+  if not before.is_toweled() { return not after.is_toweled() }
+  towel_ticks_left(after) < towel_ticks_left(before) and (after.is_toweled() or is_fresh(after))
+}
+
 pub fn Bird.tick(edit self, edit cup: Cup, air: Air) {
   claim keeps_rules(old self, self, old cup)
+  claim keeps_towel_rules(old self, self)
   claim @pivot == old @pivot and @stance == old @stance
   claim old cup.water - 12 <= cup.water <= old cup.water
   claim @felt.water - old @felt.water <= old cup.water - cup.water

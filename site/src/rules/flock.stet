@@ -76,6 +76,8 @@ pub type Flock {
       member.bird.hand == :away and not member.bird.is_warmed
     }
   }
+  // Nor is there a finger on one that's being toweled.
+  claim every member in @members { not (member.bird.is_toweled() and member.bird.is_warmed) }
   // Only time moves liquid or wets a beak. Nothing that the player does can do that by itself.
   claim every pub method except [tick] {
     every i in 0..bird_count {
@@ -161,6 +163,29 @@ pub fn Flock.touch(edit self, name: Name, touch: Touch) {
 
   // No touch adds to a cup or spills it.
   claim @cups == old @cups
+
+  // Nor does one change the fan or the room's air.
+  claim @fan == old @fan and @humidity == old @humidity
+
+  // The towel takes any bird that's in reach, and changes nothing about her but what's on her.
+  spec before = old @members[Int(name)]
+  claim if touch == :towel and before.seat is not none and old @jar?.over != name {
+    @members[Int(name)].bird.is_toweled()
+      and is_in_same_place(before, @members[Int(name)])
+      and @members[Int(name)].diary == before.diary
+  }
+
+  // A second press changes nothing.
+  claim if touch == :towel and before.bird.is_toweled() { identical(self, old self) }
+
+  // Just these touches stop the towel, and they leave her where it had got to.
+  claim if before.bird.is_toweled() {
+    after = @members[Int(name)].bird
+    stops = touch is :dunk | :flick | :hold(_) | :warm(true) | :cover | :put_away
+    identical(after.warmth, before.bird.warmth)
+      and identical(after.swing.tilt, before.bird.swing.tilt)
+      and if stops { not after.is_toweled() } else { after.hand == before.bird.hand }
+  }
 
   // No other bird changes, except that the one whose seat is taken gets this one's.
   claim every i in 0..bird_count {
@@ -262,6 +287,13 @@ pub fn Flock.tick(edit self) {
   claim every i in 0..bird_count {
     bird.keeps_rules(old @members[i].bird, @members[i].bird, (old self).cup_for(old @members[i]))
   }
+
+  // Any number of towels each finish in time, whatever the other birds and the air are doing.
+  claim every i in 0..bird_count {
+    bird.keeps_towel_rules(old @members[i].bird, @members[i].bird)
+  }
+
+  claim @fan == old @fan and @humidity == old @humidity
 
   // Time moves no bird from its place, and doesn't lift the jar.
   claim every i in 0..bird_count { is_in_same_place(old @members[i], @members[i]) }
