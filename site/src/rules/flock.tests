@@ -296,3 +296,18 @@ test "the rules hold for six birds as they're drawn, while all are toweled at on
   for _ in 0..1000 { check_tick(edit flock) }
   expect flock.members.all(it => it.bird.liquid.belly == 1000 and it.bird.felt.water == 0)
 }
+
+test "a toweled bird stays dry and upright, whatever is done to the rest of the table" (
+  pivot: Pivot,
+  moves: List<Move>,
+) {
+  var flock = climbing()
+  for touch in [Touch.slide_pivot(pivot), Touch.towel] { flock.touch(:rosa, touch) }
+  run(edit flock, 5)
+  for move in moves {
+    if move is not :touch(:rosa, _) { flock.make(move) }
+    run(edit flock, 1)
+    rosa = flock.member(:rosa).bird
+    expect rosa.felt.water == 0 and rosa.liquid.belly == 1000 and 0.0 < rosa.swing.tilt < 8.0
+  }
+}
