@@ -94,6 +94,19 @@ These are proved too:
 - No two birds share a seat, the jar is always over a seated bird, and time changes no bird's seat, stance
   or pivot.
 
+These are proved of the towel, under which all of the above hold too:
+
+- It takes any bird that's seated and isn't under the jar, ends any hold or finger on her, and keeps her
+  seat, stance and pivot. A second press changes nothing on the table.
+- Unless it's stopped, it ends within five seconds, in any air. She's then exactly like a new bird but for
+  her pivot and stance: upright, still, dry, drained and at 22 °C. That she stays so is only tested, at
+  every notch.
+- Only a dunk, a flick, a hold, a warm finger, the jar or the box stops it early. Each of those does, and
+  leaves her liquid, wetness, temperatures and tilt where they had got to.
+- Pressing it changes no other bird, and neither that nor time changes the fan, the room's humidity or
+  which bird has the jar. That the other birds then run on as they would have is only tested. One that
+  shares her cup does find it lower, if she sips.
+
 And these are proved of puzzles, where the three rules above hold too:
 
 - At every moment, a trial's table is just what its set-up, the dunk and that much time make it. No move
@@ -132,6 +145,8 @@ bird's or a cup's shape has to be made there too.
   includes that no head freezes, and that a bow that the player caused isn't counted as the bird's own.
 - That a bird whose pivot is 3 down or higher gets up from every bow, to under 45°, whatever the humidity,
   the fan and the finger, and that each of its trips to the water is one sip.
+- That the towel moves a bird smoothly, bows her only if liquid has climbed, and takes about a beakful at
+  most. That it's drawn, ends a pause and a pointer's grip, and leaves her chart its past.
 - The jar's shape. In Chromium, in all six seats and both stances, on a phone and on wider screens, it's
   clear of the cup, wholly in sight, and over its own bird but not the one across the cup.
 - The cards, the charts, the field notes, the keys and the phone's layout. Each drag has a way to do the
@@ -152,7 +167,7 @@ Indexes, sums and ranges that the compiler can't prove safe are checked as the p
 ## Choices that the brief left open
 
 - Rule 2 is kept strictly. In a real toy the column sinks as the head warms up. Here it stays where it
-  stopped until the bird is tipped.
+  stopped until the bird is tipped. That's why the towel has to bow her.
 - No liquid climbs while a bird swings up from a bow by itself, until it's under 45°. So a strong chill
   quickens a bird, and can't tip it back into the cup.
 - There's no dropper, because of rule 3. Dunk only pushes the head down, so it can miss.
@@ -160,7 +175,8 @@ Indexes, sums and ranges that the compiler can't prove safe are checked as the p
   still drink, so damp air is what stops it. Two birds that stand back to back, both a step from
   their cups, swing their tails through each other, and through the wall of a jar over either.
 - A bow that begins within two seconds of a touch on the head is the player's, and counts toward no
-  rhythm.
+  rhythm. So is the towel's.
+- A toweled bird that stands back, or whose pivot is too high, has a card that says so, in place of "Dry".
 - Sips that come while the browser refuses sound aren't saved up. When it's allowed again, only the notes
   from the last second of asking ring.
 - A bird stands either close to its cup or a step back. One that's put away goes on drying in the box.
