@@ -29,6 +29,14 @@ table has_bird(puzzle: Puzzle, name: Name) -> Bool {
 pub fn Puzzle.own_table(self) -> Flock {
   var flock = Flock()
   for seat, name in Name.all {
+    invariant flock.now == 0 and every member in flock.members {
+      member.bird.felt.water == 0
+        and member.bird.liquid.belly == 1000
+        and member.bird.hand == :away
+        and not member.bird.is_warmed
+        and member.diary.nods.is_empty()
+    }
+
     if has_bird(self, name) { flock.touch(name, :place(seat, :close)) }
   }
 
