@@ -69,6 +69,9 @@ Press Puzzles, and pick any of these. You set the table, press Go, and keep your
 
 ## The rules, and what's proved
 
+The table's time passes in ticks, 200 to a second. A touch is anything that you do to one bird, from a dunk
+to covering her with the jar.
+
 1. **A bird's liquid always totals 1000 whole units.** It's proved that the belly, the neck and the head
    add up to that, that none is negative, and that the head is empty until the neck is full.
 2. **The neck drains only when tilting uncovers its lower end.** It's proved that no tick lowers the neck
@@ -83,50 +86,55 @@ These are proved too:
 - All that a bird drinks comes out of the cup at its seat, and time lowers a cup only while the beak of
   one of its birds is in it. It always does then, unless that beak is already soaked. A tick takes at most
   12 of a cup's 48,000 units for each bird that's seated at it, and no touch on a bird changes a cup.
-- A nod that wets a beak is noted as a sip. No sip or splash is noted unless the beak is in the water, and
-  a splash is noted at that bird's seat.
+- Whenever a beak gets wetter, that bird's latest nod is marked as a sip. No sip or splash is noted unless
+  the beak is in the water, and a splash is noted at that bird's seat. Telling one nod from the next is
+  only tested: two dips are one sip unless she rises to under 45° between them.
 - "Face down" and "Face first" are given only for a bird that's as far over as it can go, with its pivot
   4 or 5 down and no hand on it. That they are given then, after four seconds, is only tested.
-- Nothing you do to a bird moves its liquid or wets it directly, or changes any other bird, except to
-  trade seats with it.
+- No touch moves a bird's liquid or wets it by itself: only the time that follows can. Nor does a touch
+  change any other bird, except to trade seats with it.
 - No touch, on any bird, changes the one that's under the jar.
 - No hand or finger is on a bird that's under the jar or in the box.
 - No two birds share a seat, the jar is always over a seated bird, and time changes no bird's seat, stance
   or pivot.
 
-These are proved of the towel, under which all of the above hold too:
+All of the above hold while a bird is being toweled. These are proved of the towel itself:
 
 - It takes any bird that's seated and isn't under the jar, ends any hold or finger on her, and keeps her
   seat, stance and pivot. A second press changes nothing on the table.
 - Unless it's stopped, it ends within five seconds, in any air. She's then exactly like a new bird but for
   her pivot and stance: upright, still, dry, drained and at 22 °C. That she stays so is only tested, at
   every notch.
-- Only a dunk, a flick, a hold, a warm finger, the jar or the box stops it early. Each of those does, and
-  leaves her liquid, wetness, temperatures and tilt where they had got to.
+- A dunk, a flick, a hold, a warm finger, the jar or the box stops it early, and leaves her liquid, wetness,
+  temperatures and tilt where they had got to. No other touch stops it. That it goes on when you change the
+  fan, the humidity or a cup, or lift the jar off another bird, isn't proved.
 - Pressing it changes no other bird, and neither that nor time changes the fan, the room's humidity or
   which bird has the jar. That the other birds then run on as they would have is only tested. One that
   shares her cup does find it lower, if she sips.
 
 And these are proved of puzzles, where the three rules above hold too:
 
-- At every moment, a trial's table is just what its set-up, the dunk and that much time make it. No move
-  changes it, and no trial changes the set-up. The dunk pushes the head of each seated bird that isn't
-  under the jar, and wets nothing by itself.
+- The same set-up always gives the same trial. Nothing that you do changes a trial, and no trial changes
+  the set-up.
+- Go starts a dunk on each seated bird that isn't under the jar, and wets nothing by itself. That the dunk
+  takes her beak to the water is only tested. So is that the trial begins with the set-up's pivots, seats,
+  stances, fan and humidity.
 - A trial runs on until exactly 60 seconds, and then freezes. There's a verdict only then.
-- In a set-up, no time passes and the birds are dry, drained and untouched. No move changes the cups, the
+- In a set-up, no time passes and the birds are dry, drained and untouched. You can't change the cups, the
   humidity or which birds are out, or anything about a bird but its notch, its seat and its stance.
-- Counts that meet the goal have no shortfall, and any others have at least one. Counting the sips, which
-  shortfalls are named and the verdict's words are only tested.
+- The check of a goal passes all counts of sips that meet it, and no others. Counting the sips is only
+  tested, and so is turning that check into "Solved" or "Not yet", with what fell short.
 - Opening a puzzle, playing it and leaving it change none of your own table's birds, cups, fan, jar, air or
-  time. That its charts, selection, speed and pause come back too is only tested.
-- Noting a solution keeps the fewer of the old and the new changes, and takes away no star. Counting the
-  changes, noting only a solved trial and saving it in the browser are only tested.
+  time, except that a hand in the picture lets go first. That the page shows that table again, with its
+  charts, selection, speed and pause, is only tested.
+- Your best at a puzzle becomes the fewer of the old and the new changes, so no star is taken away. Counting
+  the changes, counting only a solved trial and saving your best in the browser are only tested.
 
 ### Where the proofs stop
 
 They're about the model in site/src/rules, and not about what's drawn, or which touch a control sends.
-"Reset the table" puts a whole new flock in place, so the rules about change don't reach across it. Nor do
-they reach across opening a puzzle, leaving it or going back to a set-up, which each show another flock.
+Each rule is about one table. "Reset the table", opening a puzzle, leaving it and going back to a set-up
+each put another table in sight, so a neck can be empty, or a beak wet, that wasn't a moment before.
 
 The model rounds a bird's tilt toward upright, to a whole degree, so a bird is drawn up to a degree further
 over than the rules take it to be. At that whole degree, it's proved that the beak's tip, the neck's end
