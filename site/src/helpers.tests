@@ -1,11 +1,31 @@
 // Ways to read the page, for its tests.
-import test_tabs { BrowserTab, css, open_tab, wait }
+import test_tabs { BrowserTab, css, open_blank_tab, open_tab, wait }
 
 // A low frame rate makes long waits quicker, and doesn't change what the birds do.
 pub fn open_page() -> BrowserTab {
   tab = open_tab("/")
   tab.set_frame_rate(10)
   tab
+}
+
+pub data Screen { width: Int, height: Int }
+
+pub fn open_touch_screen(screen: Screen) -> BrowserTab {
+  tab = open_blank_tab()
+  tab.add_touch_screen()
+  tab.resize(screen.width, screen.height)
+  tab.visit("/")
+  tab.set_frame_rate(10)
+  tab
+}
+
+// Whether all of it is inside the window, as the page is scrolled now.
+pub fn is_in_sight(tab: BrowserTab, screen: Screen, target: Str) -> Bool {
+  box = tab.bounding_box(target)
+  box.x >= 0.0
+    and box.x + box.width <= F64(screen.width)
+    and box.y >= 0.0
+    and box.y + box.height <= F64(screen.height)
 }
 
 pub fn open_puzzle(tab: BrowserTab, title: Str) {
