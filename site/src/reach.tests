@@ -6,25 +6,33 @@ with test_tabs
 
 fn scrolled(tab: BrowserTab) -> F64 { -tab.bounding_box(css("main")).y }
 
-// Swipes through the middle of the screen, so as to go this much further down the page.
-fn swipe(tab: BrowserTab, screen: Screen, distance: F64) {
-  (x, y) = (F64(screen.width) / 2.0, scrolled(tab) + F64(screen.height) / 2.0)
-  tab.finger_down(css("main"), x, y + distance / 2.0)
-  tab.finger_move(css("main"), x, y - distance / 2.0)
-  tab.finger_up()
+// Swipes to go down the page, or up it if `way` is -1, and returns whether the page moved. A finger
+// that lands on a bird or the fan drags that instead, so it tries again further to the side.
+fn swipe(tab: BrowserTab, screen: Screen, way: F64) -> Bool {
+  before = scrolled(tab)
+  (middle, reach) = (before + F64(screen.height) / 2.0, way * 0.3 * F64(screen.height))
+  [0.5, 0.35, 0.2].any(share => {
+    x = share * tab.bounding_box(css("main")).width
+    tab.finger_down(css("main"), x, middle + reach)
+    tab.finger_move(css("main"), x, middle - reach)
+    tab.finger_up()
+    way * (scrolled(tab) - before) > 0.0
+  })
 }
 
-// Every swipe has to move the page.
 fn swipe_to(tab: BrowserTab, screen: Screen, target: Str) {
   while not is_in_sight(tab, screen, target) {
-    before = scrolled(tab)
-    swipe(
-      tab,
-      screen,
-      F64(screen.height) * if tab.bounding_box(target).y < 0.0 { -0.6 } else { 0.6 },
-    )
-    expect scrolled(tab) != before
+    expect swipe(tab, screen, if tab.bounding_box(target).y < 0.0 { -1.0 } else { 1.0 })
   }
+}
+
+// Turns the wheel, which can stop the page anywhere.
+fn stop_at(tab: BrowserTab, y: F64) { tab.scroll_by(css("main"), 0.0, y - scrolled(tab)) }
+
+// Brings this height in the picture to the middle of the screen, if the page goes that far.
+fn center_on(tab: BrowserTab, screen: Screen, y: F64) {
+  picture = tab.bounding_box(role(:img, "The table"))
+  stop_at(tab, scrolled(tab) + picture.y + y * picture.height / 540.0 - F64(screen.height) / 2.0)
 }
 
 const phones_on_their_sides: List<Screen> = [
@@ -58,4 +66,112 @@ test "on a small phone, a puzzle opens with its goal, countdown and Go in sight,
     wait(1s)
     expect_puzzle_in_sight(tab, screen, "rosa")
   }
+}
+
+type Width = Int where 320 <= it <= 2000
+type Height = Int where 280 <= it <= 1100
+type Depth = Int where 0 <= it <= 1000
+
+fn expect_controls_in_reach(screen: Screen, is_in_puzzle: Bool, depth: Depth) {
+  tab = open_touch_screen(screen)
+  if is_in_puzzle { open_puzzle(tab, "Staircase") }
+  stop_at(tab, F64(depth))
+  for target in [css("[aria-label='The room'] > :last-child"), "Dunk", "Puzzles"] {
+    swipe_to(tab, screen, target)
+  }
+
+  for box in tab.bounding_boxes(css("a, button, input")) {
+    expect box.x >= 0.0 and box.x + box.width <= F64(screen.width)
+  }
+
+  expect not tab.overflows_horizontally(css("html"))
+}
+
+test "on any screen, from wherever the page has stopped, swipes reach the last control and the first" (
+  width: Width,
+  height: Height,
+  is_in_puzzle: Bool,
+  depth: Depth,
+) {
+  set_time_limit(120s)
+  expect_controls_in_reach(Screen { width, height }, is_in_puzzle, depth)
+}
+
+test "so they do on the shortest screens, with the picture at the top" {
+  set_time_limit(120s)
+  expect_controls_in_reach(Screen { width: each(320, 639, 640, 2000), height: 280 }, false, 120)
+}
+
+test "a finger that drags a bird or the fan never scrolls the page" {
+  set_time_limit(120s)
+  screen = each(phones_on_their_sides + [Screen { width: 768, height: 500 }])
+  tab = open_touch_screen(screen)
+  table = role(:img, "The table")
+
+  // The fan, and Sunny's legs, belly, pivot and head.
+  for (x, y) in [(855.0, 56.0), (715.0, 480.0), (700.0, 375.0), (705.0, 315.0), (705.0, 195.0)] {
+    center_on(tab, screen, y)
+    tab.finger_down(table, x, y)
+    before = scrolled(tab)
+    for to_y in [y + 55.0, y - 55.0] {
+      tab.finger_move(table, x, to_y)
+      expect scrolled(tab) == before and tab.count(css(".gripping")) == 1
+    }
+
+    tab.finger_up()
+  }
+}
+
+test "on a phone that's on its side, a head that's dragged into the cup is wetted" {
+  screen = each(phones_on_their_sides)
+  tab = open_touch_screen(screen)
+  table = role(:img, "The table")
+  center_on(tab, screen, 260.0)
+  before = scrolled(tab)
+  tab.finger_down(table, 705.0, 195.0)
+  tab.finger_move(table, 850.0, 330.0)
+  wait(1s)
+  expect wetness(tab, "sunny") == "100% wet" and scrolled(tab) == before
+}
+
+type PuzzleHeight = Int where 320 <= it <= 1100
+
+// Each is picked from a page that's scrolled, with the Puzzles button at the screen's top edge.
+fn expect_each_puzzle_in_sight(screen: Screen) {
+  tab = open_touch_screen(screen)
+  for (title, bird) in [
+    ("Hurry up", "rosa"),
+    ("Last drops", "sunny"),
+    ("In step", "rosa"),
+    ("Monsoon", "rosa"),
+    ("Staircase", "rosa"),
+  ] {
+    stop_at(tab, scrolled(tab) + tab.bounding_box("Puzzles").y)
+    open_puzzle(tab, title)
+    wait(500ms)
+    expect_puzzle_in_sight(tab, screen, bird)
+  }
+}
+
+test "on any screen from 320 high, each puzzle opens in sight" (
+  width: Width,
+  height: PuzzleHeight,
+) {
+  set_time_limit(120s)
+  expect_each_puzzle_in_sight(Screen { width, height })
+}
+
+test "so it does on the shortest screen of each layout" {
+  set_time_limit(120s)
+  (width, height) = each(
+    (320, 320),
+    (384, 320),
+    (639, 320),
+    (640, 320),
+    (1119, 320),
+    (1120, 320),
+    (2000, 320),
+    (639, 672),
+  )
+  expect_each_puzzle_in_sight(Screen { width, height })
 }
