@@ -21,6 +21,10 @@ All but the hold have a button or a slider too. You can also change the room's h
 or speed it up, and turn on a chime for each sip. The browser keeps your field notes and your best at
 each puzzle, but not the table.
 
+A swipe on the picture scrolls the page, unless it begins on a bird, the jar or the fan. On any screen of at
+least 320 × 280, swipes reach every control. From 320 high, a puzzle opens with its goal, its countdown, Go
+and the selected bird in sight. On a short screen the picture shrinks for that, and the page scrolls to it.
+
 It's a web page of HTML and SVG, written in Stet. Stet's pages are experimental, and this one has been
 tried only in Chromium. It needs Node 22.15 or later to run or test.
 
@@ -160,8 +164,9 @@ bird's or a cup's shape has to be made there too.
 - The cards, the charts, the field notes, the keys and the phone's layout. Each drag has a way to do the
   same by keyboard.
 - Each puzzle's own table, and the counts for the set-ups that solve it. That what's locked looks locked and
-  isn't advised, that no drag carries over from one table to another, and that the goal, the countdown and
-  Go are in sight with the birds, from a laptop down to a phone that's 320 wide.
+  isn't advised, and that no drag carries over from one table to another.
+- That swipes reach the controls, that a drag doesn't scroll the page, and that a puzzle opens in sight. Those
+  are tried on Chromium's emulation of a touch screen, at the smallest sizes and at a few drawn at random.
 - The gestures, including that every grip ends when the window loses the focus, or when a press or a
   move shows that its release went missing.
 - That each sip asks for its bird's chime once, and only while the chimes are on.

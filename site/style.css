@@ -56,6 +56,12 @@ dialog, .toast { border: 1px solid #4a3c75; background: #271d48 }
 /* On a short, small screen the title makes way, so that a puzzle is in sight with its birds. */
 @media (height < 42rem) and (width < 70rem) { .in-puzzle > header hgroup { display: none } }
 
+/* The most height that the picture may take. A phone keeps room for the cups' buttons below it, and
+   a puzzle for its goal and Go above it. */
+@media (width < 40rem) { main { --picture-room: calc(100svh - 3rem) } }
+.in-puzzle { --picture-room: calc(100svh - 7.5rem) }
+@media (width < 24rem) { .in-puzzle { --picture-room: calc(100svh - 10.5rem) } }
+
 .paused { --motion: paused }
 
 @media (prefers-reduced-motion: reduce) { :root { --motion: paused } }

@@ -1,4 +1,5 @@
-// A phone has room for only one cup and its two birds. This says which, and the styles do the rest.
+// A phone may have room for only one cup and its birds. This says which, and the styles do the
+// rest.
 import ./gestures
 import ./play
 import ./rules/flock { Flock }

@@ -1,4 +1,5 @@
 // Ways to read the page, for its tests.
+import random
 import test_tabs { BrowserTab, css, open_blank_tab, open_tab, wait }
 
 // A low frame rate makes long waits quicker, and doesn't change what the birds do.
@@ -9,6 +10,13 @@ pub fn open_page() -> BrowserTab {
 }
 
 pub data Screen { width: Int, height: Int }
+
+// Small screens come up most. A screen takes seconds to try, so tests draw a few from seeds, and
+// don't have hundreds generated.
+pub fn draw_screen(edit rng: random.Rng, least_height: Int) -> Screen {
+  (widths, heights) = (1 + rng.below(1700), 1 + rng.below(800))
+  Screen { width: 320 + rng.below(widths), height: least_height + rng.below(heights) }
+}
 
 pub fn open_touch_screen(screen: Screen) -> BrowserTab {
   tab = open_blank_tab()

@@ -1,6 +1,9 @@
 // Whatever the screen, nothing is out of the player's reach.
+import random
 import test_tabs { BrowserTab, css, role, wait }
-import ./helpers { Screen, is_in_sight, open_puzzle, open_touch_screen, text_at, wetness }
+import ./helpers {
+  Screen, draw_screen, is_in_sight, open_puzzle, open_touch_screen, text_at, wetness,
+}
 
 with test_tabs
 
@@ -68,11 +71,7 @@ test "on a small phone, a puzzle opens with its goal, countdown and Go in sight,
   }
 }
 
-type Width = Int where 320 <= it <= 2000
-type Height = Int where 280 <= it <= 1100
-type Depth = Int where 0 <= it <= 1000
-
-fn expect_controls_in_reach(screen: Screen, is_in_puzzle: Bool, depth: Depth) {
+fn expect_controls_in_reach(screen: Screen, is_in_puzzle: Bool, depth: Int) {
   tab = open_touch_screen(screen)
   if is_in_puzzle { open_puzzle(tab, "Staircase") }
   stop_at(tab, F64(depth))
@@ -87,14 +86,11 @@ fn expect_controls_in_reach(screen: Screen, is_in_puzzle: Bool, depth: Depth) {
   expect not tab.overflows_horizontally(css("html"))
 }
 
-test "on any screen, from wherever the page has stopped, swipes reach the last control and the first" (
-  width: Width,
-  height: Height,
-  is_in_puzzle: Bool,
-  depth: Depth,
-) {
+test "on any screen, from wherever the page has stopped, swipes reach the last control and the first" {
   set_time_limit(120s)
-  expect_controls_in_reach(Screen { width, height }, is_in_puzzle, depth)
+  var rng = random.new(each(0..6))
+  screen = draw_screen(edit rng, 280)
+  expect_controls_in_reach(screen, rng.chance(0.5), rng.below(1000))
 }
 
 test "so they do on the shortest screens, with the picture at the top" {
@@ -123,6 +119,7 @@ test "a finger that drags a bird or the fan never scrolls the page" {
 }
 
 test "on a phone that's on its side, a head that's dragged into the cup is wetted" {
+  set_time_limit(120s)
   screen = each(phones_on_their_sides)
   tab = open_touch_screen(screen)
   table = role(:img, "The table")
@@ -133,8 +130,6 @@ test "on a phone that's on its side, a head that's dragged into the cup is wette
   wait(1s)
   expect wetness(tab, "sunny") == "100% wet" and scrolled(tab) == before
 }
-
-type PuzzleHeight = Int where 320 <= it <= 1100
 
 // Each is picked from a page that's scrolled, with the Puzzles button at the screen's top edge.
 fn expect_each_puzzle_in_sight(screen: Screen) {
@@ -153,12 +148,10 @@ fn expect_each_puzzle_in_sight(screen: Screen) {
   }
 }
 
-test "on any screen from 320 high, each puzzle opens in sight" (
-  width: Width,
-  height: PuzzleHeight,
-) {
+test "on any screen from 320 high, each puzzle opens in sight" {
   set_time_limit(120s)
-  expect_each_puzzle_in_sight(Screen { width, height })
+  var rng = random.new(each(0..6))
+  expect_each_puzzle_in_sight(draw_screen(edit rng, 320))
 }
 
 test "so it does on the shortest screen of each layout" {

@@ -13,7 +13,7 @@ pub view PuzzleBar(attempt: Attempt) {
     Window.focus("puzzles")
   }
 
-  <section class="puzzle" aria-label="The puzzle">
+  <section id="puzzle" class="puzzle" aria-label="The puzzle">
     <hgroup>
       <h2>{@puzzle.title}</h2>
       <p class="goal">{@puzzle.goal}</p>

@@ -19,6 +19,9 @@ pub view PuzzleList(on.close) {
                 play.open(puzzle)
                 on.close()
                 Window.focus("trial")
+
+                // On a short screen, this takes the page's own controls out of the way.
+                for id in ["picture", "puzzle"] { Window.scroll_into_view(id) }
               }
             >
               {puzzle.title}

@@ -4,11 +4,16 @@
 svg {
   display: block;
   width: 100%;
+  max-width: calc(var(--picture-room) * 1710 / 540);
+  margin-inline: auto;
   overflow: visible;
-  touch-action: none;
+  touch-action: pan-y;
   user-select: none;
   -webkit-user-select: none;
 }
+
+/* A swipe scrolls the page, unless it begins on one of these. Only a block heeds touch-action. */
+svg :global(:is(.handle, .grip-fan, .jar)) { display: block; touch-action: none }
 
 svg.gripping { cursor: grabbing }
 .cup { cursor: pointer }
@@ -16,17 +21,19 @@ svg :global(.locked) { cursor: not-allowed }
 nav { display: none }
 
 @media (width < 40rem) {
-  .stage { padding: 0 }
+  .stage { padding: 0; container-type: inline-size }
 
+  /* The cup is as near the middle as the picture's ends allow. */
   svg {
+    --pan: min(0px, max(100cqw - 100%, 50cqw - var(--cup)));
     width: 300%;
-    max-width: none;
-    translate: calc(var(--pan, 0%) + var(--lean, 0%));
+    translate: calc(var(--pan) + var(--lean, 0%));
     transition: translate 0.35s;
   }
 
-  .at-cup-1 svg { --pan: -33.333% }
-  .at-cup-2 svg { --pan: -66.667% }
+  .at-cup-0 svg { --cup: 16.667% }
+  .at-cup-1 svg { --cup: 50% }
+  .at-cup-2 svg { --cup: 83.333% }
   .lean-left svg { --lean: 1.9% }
   .lean-right svg { --lean: -1.9% }
 

@@ -13,7 +13,7 @@ import ./paints { Paints }
 import ./sitter { Sitter }
 
 pub view Stage() {
-  <div class="stage at-cup-{camera.cup} lean-{camera.lean.name}">
+  <div id="picture" class="stage at-cup-{camera.cup} lean-{camera.lean.name}">
     <svg
       viewBox="0 0 {frame.width} {frame.height}"
       role="img"
@@ -23,6 +23,8 @@ pub view Stage() {
       on.pointermove={gestures.move(event)}
       on.pointerup={gestures.lift(event)}
       on.pointercancel={gestures.cancel(event)}
+      // Not every browser heeds touch-action on the parts of an SVG.
+      on.touchmove={if gestures.is_gripping { event.prevent_default() }}
       // A long press on a belly would otherwise open a menu.
       on.contextmenu={if gestures.is_gripping { event.prevent_default() }}
     >
