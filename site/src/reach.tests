@@ -168,3 +168,27 @@ test "so it does on the shortest screen of each layout" {
   )
   expect_each_puzzle_in_sight(Screen { width, height })
 }
+
+// Opens each dialog twice, since the first time leaves it scrolled to its end.
+fn expect_dialogs_in_reach(tab: BrowserTab, screen: Screen) {
+  for button in ["How to play", "Puzzles", "How to play", "Puzzles"] {
+    tab.click(button)
+    expect is_in_sight(tab, screen, css("dialog h2"))
+      and not tab.overflows_horizontally(css("dialog"))
+    expect tab.bounding_box(css("dialog h2")).y > tab.bounding_box(css("dialog")).y
+    tab.scroll_by(css("dialog"), 0.0, 2000.0)
+    expect is_in_sight(tab, screen, "Back to the birds")
+    tab.press("escape")
+  }
+}
+
+test "on any screen and any table, each dialog opens at its title and can be read to its end" {
+  set_time_limit(120s)
+  seed = each(0..6)
+  var rng = random.new(seed)
+  screen = if seed == 0 { Screen { width: 320, height: 280 } } else { draw_screen(edit rng, 280) }
+  tab = open_touch_screen(screen)
+  if seed % 3 > 0 { open_puzzle(tab, "Hurry up") }
+  if seed % 3 > 1 { tab.click("Go") }
+  expect_dialogs_in_reach(tab, screen)
+}
