@@ -165,8 +165,9 @@ bird's or a cup's shape has to be made there too.
   same by keyboard.
 - Each puzzle's own table, and the counts for the set-ups that solve it. That what's locked looks locked and
   isn't advised, and that no drag carries over from one table to another.
-- That swipes reach the controls, that a drag doesn't scroll the page, and that a puzzle opens in sight. Those
-  are tried on Chromium's emulation of a touch screen, at the smallest sizes and at a few drawn at random.
+- That swipes reach the controls, that a drag doesn't scroll the page, that a puzzle opens in sight, and that
+  the help and the list of puzzles open at their titles. Those are tried on Chromium's emulation of a touch
+  screen, at the smallest sizes and at a few drawn at random.
 - The gestures, including that every grip ends when the window loses the focus, or when a press or a
   move shows that its release went missing.
 - That each sip asks for its bird's chime once, and only while the chimes are on.
@@ -192,6 +193,7 @@ Indexes, sums and ranges that the compiler can't prove safe are checked as the p
 - A toweled bird that stands back, or whose pivot is too high, has a card that says so, in place of "Dry".
 - Sips that come while the browser refuses sound aren't saved up. When it's allowed again, only the notes
   from the last second of asking ring.
+- The help opens at its title, where Enter closes it, as Escape does.
 - A bird stands either close to its cup or a step back. One that's put away goes on drying in the box.
 - A puzzle opens at the speed you had, with its leftmost bird selected and the fan over the middle cup.
   "Reset the table" goes back to 1× there too, and ends any trial with no verdict.

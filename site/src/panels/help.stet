@@ -6,7 +6,8 @@ import ../play
 
 pub view Help(on.close) {
   <dialog.Dialog aria-label="How to play" on.close={on.close()}>
-    <h2>"How to play"</h2>
+    // A dialog opens scrolled to whatever has the focus.
+    <h2 tabindex="-1" autofocus on.keydown.enter.prevent={on.close()}>"How to play"</h2>
     if play.attempt is none { <OwnTable/> } else { <Puzzles/> }
     <div class="wide-only"><shortcuts.Sheet commands={keys.usable}/></div>
     <footer>
@@ -18,7 +19,7 @@ pub view Help(on.close) {
       >
         "Reset the table"
       </button>
-      <button class="primary" autofocus on.click={on.close()}>"Back to the birds"</button>
+      <button class="primary" on.click={on.close()}>"Back to the birds"</button>
     </footer>
   </dialog.Dialog>
 }
