@@ -1,7 +1,8 @@
 // Telling a tap from a drag. Sunny's head is at (720, 195) in the picture, and the fan at (855,
 // 56).
+import random
 import test_tabs { BrowserTab, css, role, wait }
-import ./helpers { Screen, open_touch_screen, tilt }
+import ./helpers { Screen, draw_screen, open_touch_screen, tilt }
 
 with test_tabs
 
@@ -30,4 +31,47 @@ test "a tap that slips 8 px flicks a head or switches the fan, and a drag of 30 
   expect is_fan_on(tab) and tab.value("Fan position") == "855"
   slip(tab, 855.0, 56.0, 30.0, 0.0)
   expect is_fan_on(tab) and tab.value("Fan position") == if width == 768 { "925" } else { "900" }
+}
+
+test "on any screen and in any direction, a finger taps within 10 px, and drags beyond that" {
+  set_time_limit(120s)
+  var rng = random.new(each(0..4))
+  tab = open_touch_screen(draw_screen(edit rng, 600))
+  for (pixels, is_tap) in [(10.0 * rng.float(), true), (10.0, true), (10.5, false)] {
+    angle = (360.0 * rng.float()).to_radians()
+    (across, down) = (pixels * angle.cos(), pixels * angle.sin())
+    slip(tab, 720.0, 195.0, across, down)
+    wait(400ms)
+    expect (tilt(tab, "sunny") > 20.0) == is_tap
+
+    was_on = is_fan_on(tab)
+    slip(tab, 855.0, 56.0, across, down)
+    expect (is_fan_on(tab) != was_on) == is_tap
+    slide = if is_tap { 0.0 } else { (across * units_per_pixel(tab)).round() }
+    expect helpers.numbers_at(tab, ".fan", "transform")[0] == 855.0 + slide
+    tab.reload()
+  }
+}
+
+test "a finger that goes further and comes back has dragged" {
+  set_time_limit(120s)
+  tab = open_touch_screen(Screen { width: 768, height: 954 })
+  table = role(:img, "The table")
+  tab.finger_down(table, 855.0, 56.0)
+  for x in [855.0 + 12.0 * units_per_pixel(tab), 855.0] { tab.finger_move(table, x, 56.0) }
+  tab.finger_up()
+  expect not is_fan_on(tab) and tab.value("Fan position") == "855"
+}
+
+test "the mouse has no such slack, and nor has a finger on a pivot" {
+  set_time_limit(120s)
+  tab = open_touch_screen(Screen { width: 768, height: 954 })
+  table = role(:img, "The table")
+  tab.point_at(table, 855.0, 56.0)
+  tab.pointer_down()
+  tab.point_at(table, 870.0, 56.0)
+  tab.pointer_up()
+  expect not is_fan_on(tab) and tab.value("Fan position") == "870"
+  slip(tab, 705.0, 315.0, 0.0, -6.0)
+  expect tab.value("Pivot") == "1"
 }
