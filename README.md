@@ -21,6 +21,7 @@ All but the hold have a button or a slider too. You can also change the room's h
 or speed it up, and turn on a chime for each sip. The browser keeps your field notes and your best at
 each puzzle, but not the table.
 
+On a head or the fan, a finger that stays within 10 px of where it landed is a tap, and any other is a drag.
 A swipe on the picture scrolls the page, unless it begins on a bird, the jar or the fan. On any screen of at
 least 320 × 280, swipes reach every control. From 320 high, a puzzle opens with its goal, its countdown, Go
 and the selected bird in sight. On a short screen the picture shrinks for that, and the page scrolls to it.
@@ -168,8 +169,8 @@ bird's or a cup's shape has to be made there too.
 - That swipes reach the controls, that a drag doesn't scroll the page, that a puzzle opens in sight, and that
   the help and the list of puzzles open at their titles. Those are tried on Chromium's emulation of a touch
   screen, at the smallest sizes and at a few drawn at random.
-- The gestures, including that every grip ends when the window loses the focus, or when a press or a
-  move shows that its release went missing.
+- The gestures, including telling a tap from a drag, and that every grip ends when the window loses the
+  focus, or when a press or a move shows that its release went missing.
 - That each sip asks for its bird's chime once, and only while the chimes are on.
 - That a chime sounds, and that the switch or the next sip brings back sound that has been suspended.
   test/chimes.py listens to the built page in Chromium, where a script stands in for the browser's own

@@ -6,8 +6,12 @@ import ./rules/flock { Name, fan_margin }
 import ./rules/seats
 import ./scene/frame
 
-// A press that wanders no further than this is a tap.
+// A press that wanders no further than this in the picture isn't a drag.
 const tap_slack = 8.0
+
+// A finger slips as far on a small picture as on a large one, so its taps go by pixels.
+const finger_slack = 10.0
+
 const drag_per_notch = 12.0
 
 pub type Part = head | belly | pivot | legs
@@ -17,7 +21,13 @@ pub type Handle = bird(Name, Part) | fan
 data Spot { x: F64, y: F64 }
 
 // `start` is where the press began, and `start_value` is what the handle was set to then.
-data Grip { handle: Handle, start: Spot, start_value: F64, has_moved: Bool = false }
+data Grip {
+  handle: Handle,
+  start: Spot,
+  start_on_screen: (F64, F64),
+  start_value: F64,
+  has_moved: Bool = false,
+}
 
 var grips = Map<Int, Grip>()
 
@@ -47,7 +57,7 @@ pub fn press(event: PointerEvent) {
     return
   }
 
-  @grips[event.id] = Grip { handle, start: spot_of(event), start_value: value_of(handle) }
+  @grips[event.id] = Grip { handle, start: spot_of(event), start_on_screen: (event.client_x, event.client_y), start_value: value_of(handle) }
   match handle {
     :bird(name, :head) => play.hold_head(name, value_of(handle))
     :bird(name, :belly) => play.touch(name, :warm(true))
@@ -73,13 +83,19 @@ fn has_no_button_down(event: PointerEvent) -> Bool {
 pub fn move(event: PointerEvent) {
   // This pointer's release was never reported.
   if @grips.has(event.id) and has_no_button_down(event) { cancel(event) }
-  spot = spot_of(event)
-  if edit @grips.get(event.id) is some(grip) {
-    grip.has_moved =
-      grip.has_moved or (spot.x - grip.start.x).hypot(spot.y - grip.start.y) > tap_slack
+  if edit @grips.get(event.id) is some(grip) and grip.is_past_slack(event) { grip.has_moved = true }
+  if @grips.get(event.id) is some(grip) and grip.has_moved { drag(grip, spot_of(event)) }
+}
+
+fn Grip.is_past_slack(self, event: PointerEvent) -> Bool {
+  if event.touch and @handle is :bird(_, :head) | :fan {
+    // The browser's numbers are inexact, so a slip of just the slack can come out a hair over.
+    (x, y) = @start_on_screen
+    return (event.client_x - x).hypot(event.client_y - y).round_to(2) > finger_slack
   }
 
-  if @grips.get(event.id) is some(grip) and grip.has_moved { drag(grip, spot) }
+  spot = spot_of(event)
+  (spot.x - @start.x).hypot(spot.y - @start.y) > tap_slack
 }
 
 fn drag(grip: Grip, spot: Spot) {
