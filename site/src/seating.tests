@@ -1,5 +1,6 @@
 // Dragging a bird by her legs. Close to their cups, the birds' feet are at 135, 435, 705, 1005,
 // 1275 and 1575.
+import random
 import test_tabs { BrowserTab, role }
 import ./helpers { feet_x, open_page, open_puzzle, seating, text_at }
 
@@ -60,4 +61,72 @@ test "a drop on the jar's seat moves nobody, and a bird that's traded with keeps
   drag_legs(tab, slowly(135, 1005))
   expect order(tab) == "Minty, Mango, Sunny, Rosa, Skye, Violet" and feet_x(tab, "minty") == 85.0
   expect text_at(tab, ".changes") == "3 changes, par 4"
+}
+
+// Each seat's two places to stand, close and then back.
+const places = [[135, 85], [435, 485], [705, 655], [1005, 1055], [1275, 1225], [1575, 1625]]
+const birds: List<Text> = ["Rosa", "Mango", "Sunny", "Minty", "Skye"]
+
+data Place { seat: Int, stance: Int }
+
+fn Place.x(self) -> Int { places[@seat][@stance] }
+fn draw_place(edit rng: random.Rng) -> Place { Place { seat: rng.below(6), stance: rng.below(2) } }
+
+// Where the ticket says that the birds are, once one has been dropped.
+fn after_drop(before: [Place], bird: Int, to: Place, covered: Int) -> List<Place> {
+  if before[covered].seat == to.seat { return before.list() }
+  var after =
+    before.map(it => if it.seat == to.seat { Place { ..it, seat: before[bird].seat } } else { it })
+  after[bird] = to
+  after
+}
+
+test "whatever way a drag takes, the birds are where the place that it has got to puts them" {
+  set_time_limit(120s)
+  var rng = random.new(each(0..4))
+  var model = List.filled_by(birds.size, seat => Place { seat, stance: 0 })
+  covered = rng.below(birds.size)
+  tab = open_page()
+  for button in ["Pause", birds[covered], "Jar"] { tab.click(button) }
+  for _ in 0..4 {
+    bird = (covered + 1 + rng.below(birds.size - 1)) % birds.size
+
+    // The jar may be in front of one side of her legs.
+    grip = if model[bird].seat % 2 == 0 { 30 } else { -30 }
+    point(tab, model[bird].x() + grip)
+    tab.pointer_down()
+    way = List.filled_by(1 + rng.below(5), _ => draw_place(edit rng))
+    for place in way { point(tab, place.x() + grip) }
+    model = after_drop(model, bird, way[way.size - 1], covered)
+    expect feet_x(tab, birds[bird].lower_ascii()) == F64(model[bird].x())
+    tab.pointer_up()
+    expect birds.map(it => feet_x(tab, it.lower_ascii())) == model.map(it => F64(it.x()))
+  }
+}
+
+test "two fingers that drag two birds across each other make just two trades" {
+  set_time_limit(120s)
+  table = role(:img, "The table")
+  tab = open_staircase()
+  tab.finger_down(table, 135.0, 480.0, finger: 1)
+  tab.finger_down(table, 1575.0, 480.0, finger: 2)
+  for (finger, x) in [(1, 1275.0), (2, 435.0), (1, 1005.0), (2, 705.0)] {
+    tab.finger_move(table, x, 480.0, finger: finger)
+  }
+
+  for finger in each([1, 2], [2, 1]) { tab.finger_up(finger: finger) }
+  expect order(tab) == "Minty, Mango, Violet, Rosa, Skye, Sunny"
+}
+
+test "a bird that's covered while she's making way goes back to her own seat" {
+  set_time_limit(120s)
+  tab = open_staircase()
+  point(tab, 135)
+  tab.pointer_down()
+  point(tab, 435)
+  for key in ["[", "j"] { tab.press(key) }
+  point(tab, 1005)
+  tab.pointer_up()
+  expect order(tab) == "Minty, Mango, Sunny, Rosa, Skye, Violet"
+  expect helpers.mood(tab, "mango") == "Under the jar"
 }
