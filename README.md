@@ -21,6 +21,10 @@ All but the hold have a button or a slider too. You can also change the room's h
 or speed it up, and turn on a chime for each sip. The browser keeps your field notes and your best at
 each puzzle, but not the table.
 
+A bird that's dragged by her legs trades seats with the one where she's dropped, who keeps her own stance.
+No other bird moves, and a drop on the jar's seat moves none. On the way, the table shows what a drop there
+would do. Anything else that you do meanwhile, such as covering a bird, counts as done before the drag.
+
 On a head or the fan, a finger that stays within 10 px of where it landed is a tap, and any other is a drag.
 A swipe on the picture scrolls the page, unless it begins on a bird, the jar or the fan. On any screen of at
 least 320 × 280, swipes reach every control. From 320 high, a puzzle opens with its goal, its countdown, Go
@@ -98,6 +102,8 @@ These are proved too:
   4 or 5 down and no hand on it. That they are given then, after four seconds, is only tested.
 - No touch moves a bird's liquid or wets it by itself: only the time that follows can. Nor does a touch
   change any other bird, except to trade seats with it.
+- Putting a bird in the jar's seat changes nothing, and putting a bird back where she stood undoes her move
+  exactly. That a drag does so at each step, so that only its drop counts, is only tested.
 - No touch, on any bird, changes the one that's under the jar.
 - No hand or finger is on a bird that's under the jar or in the box.
 - No two birds share a seat, the jar is always over a seated bird, and time changes no bird's seat, stance

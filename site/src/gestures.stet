@@ -4,6 +4,7 @@ import browser
 import ./play
 import ./rules/flock { Name, fan_margin }
 import ./rules/seats
+import ./rules/tables { Placing }
 import ./scene/frame
 
 // A press that wanders no further than this in the picture isn't a drag.
@@ -57,7 +58,13 @@ pub fn press(event: PointerEvent) {
     return
   }
 
-  @grips[event.id] = Grip { handle, start: spot_of(event), start_on_screen: (event.client_x, event.client_y), start_value: value_of(handle) }
+  @grips[event.id] = Grip {
+    handle,
+    start: spot_of(event),
+    start_on_screen: (event.client_x, event.client_y),
+    start_value: value_of(handle),
+  }
+
   match handle {
     :bird(name, :head) => play.hold_head(name, value_of(handle))
     :bird(name, :belly) => play.touch(name, :warm(true))
@@ -83,6 +90,10 @@ fn has_no_button_down(event: PointerEvent) -> Bool {
 pub fn move(event: PointerEvent) {
   // This pointer's release was never reported.
   if @grips.has(event.id) and has_no_button_down(event) { cancel(event) }
+  follow(event)
+}
+
+fn follow(event: PointerEvent) {
   if edit @grips.get(event.id) is some(grip) and grip.is_past_slack(event) { grip.has_moved = true }
   if @grips.get(event.id) is some(grip) and grip.has_moved { drag(grip, spot_of(event)) }
 }
@@ -123,7 +134,7 @@ fn drag_bird(name: Name, part: Part, grip: Grip, spot: Spot) {
     }
     :legs => {
       (new_seat, stance) = seats.nearest(grip.dragged_x(spot))
-      play.touch(name, :place(new_seat, stance))
+      play.carry(Placing { name, seat: new_seat, stance })
     }
     :belly => {}
   }
@@ -137,6 +148,8 @@ fn bearing(name: Name, seat: seats.Seat, spot: Spot) -> F64 {
 }
 
 pub fn lift(event: PointerEvent) {
+  // A quick hand can let go beyond the last move that was reported.
+  if @grips.get(event.id)?.handle is some(:bird(_, :legs)) { follow(event) }
   grip = @grips.swap_remove(event.id) else return
   release(grip.handle)
   if grip.has_moved { return }
@@ -155,6 +168,7 @@ fn release(handle: Handle) {
   match handle {
     :bird(name, :head) => play.touch(name, :let_go)
     :bird(name, :belly) => play.touch(name, :warm(false))
+    :bird(name, :legs) => play.drop(name)
     else => {}
   }
 }

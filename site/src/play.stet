@@ -10,7 +10,7 @@ import ./rules/opening { Opening }
 import ./rules/puzzles { Puzzle }
 import ./rules/seats
 import ./rules/shape
-import ./rules/tables { Tables }
+import ./rules/tables { Placing, Tables }
 import ./rules/water { Percent }
 import ./scores
 
@@ -129,6 +129,13 @@ pub fn touch(name: Name, how: Touch) {
   // These take time to show, so on a paused table they'd seem to do nothing.
   if how is :dunk | :flick | :hold(_) | :warm(true) | :towel { clock.resume() }
 }
+
+pub fn carry(to: Placing) {
+  select(to.name)
+  @tables.carry(to)
+}
+
+pub fn drop(name: Name) { @tables.drop(name) }
 
 pub fn hold_head(name: Name, tilt: F64) {
   touch(name, :hold(tilt.to_int_clamped(shape.furthest_back, shape.furthest_forward)))

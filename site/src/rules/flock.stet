@@ -199,6 +199,16 @@ pub fn Flock.touch(edit self, name: Name, touch: Touch) {
         }))
   }
 
+  // A bird that's put in the jar's seat stays where she was, and so does every other.
+  claim if touch is :place(seat, _)
+      and old @jar is some(jar)
+      and old @members[Int(jar.over)].seat == seat {
+    identical(self, old self)
+  }
+
+  // Placing a bird changes nothing about her but her seat and her stance.
+  claim if touch is :place(_, _) { is_only_moved(before, @members[Int(name)]) }
+
   // A bird that's out on the table can always be put away, covered or moved.
   claim if old @members[Int(name)].seat is not none and old @jar?.over != name {
     match touch {
@@ -263,6 +273,12 @@ spec fn is_in_same_place(before: Member, after: Member) -> Bool {
   after.seat == before.seat
     and after.bird.stance == before.bird.stance
     and after.bird.pivot == before.bird.pivot
+}
+
+spec fn is_only_moved(before: Member, after: Member) -> Bool {
+  var moved = before.bird
+  moved.stance = after.bird.stance
+  identical(after, Member { ..before, seat: after.seat, bird: moved })
 }
 
 // How much wetter a bird has got, if it's seated at this cup.
