@@ -74,6 +74,19 @@ pub fn Diary.seconds_down(self, now: Int) -> F64 {
   }
 }
 
+// Whether this is the last gap among three nods in a row that all sipped. They have to be the bird's
+// latest, but for a bow that's still under way.
+pub spec fn is_timed_from_sips(diary: Diary, seconds: F64) -> Bool {
+  nods = diary.nods
+  any last in 2..nods.size {
+    (last == nods.size - 1 or (last == nods.size - 2 and diary.is_bowed))
+      and nods[last - 2].is_sip
+      and nods[last - 1].is_sip
+      and nods[last].is_sip
+      and identical(seconds, F64(nods[last].tick - nods[last - 1].tick) / 200.0)
+  }
+}
+
 // Returns the seconds between nods, if the last two gaps were alike, the bird ended both by itself,
 // and its next nod isn't overdue.
 pub fn Diary.pace(self, now: Int) -> F64? {

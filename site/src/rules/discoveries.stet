@@ -62,6 +62,11 @@ pub fn is_showing(discovery: Discovery, flock: Flock) -> Bool {
     any member in flock.members { mood.is_lying_down(member.bird) }
   }
 
+  // The notes about a steady rhythm follow the cards.
+  claim if result and discovery is :first_sip | :whole_flock | :tailwind | :slow_dance {
+    any member in flock.members { mood.of(flock, member) is :steady(_) }
+  }
+
   if discovery == :whole_flock {
     return flock.members.all(it => mood.of(flock, it) is :steady(_))
   }

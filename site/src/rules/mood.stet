@@ -1,6 +1,7 @@
 // How a bird is getting on, and if it's stopping, why.
 import ./attempt { Phase }
 import ./bird { Air, Bird }
+import ./diary
 import ./flock { Flock, Member }
 import ./shape { Pivot, Pose }
 import ./warmth
@@ -43,6 +44,7 @@ pub spec fn is_lying_down(bird: Bird) -> Bool {
 
 pub fn of(flock: Flock, member: Member) -> Mood {
   claim if result == :face_down { is_lying_down(member.bird) }
+  claim if result is :steady(seconds) { diary.is_timed_from_sips(member.diary, seconds) }
 
   bird = member.bird
   is_wet = bird.felt.water > 0

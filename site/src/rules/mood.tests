@@ -1,6 +1,6 @@
-import ./flock { Touch }
+import ./flock { Fan, Touch }
 import ./helpers { full_table, run }
-import ./water { Cup }
+import ./water { Cup, Stance }
 
 fn rosa(flock: Flock) -> Text { of(flock, flock.member(:rosa)).summary() }
 
@@ -131,4 +131,58 @@ test "a bird is being toweled whatever else ails her, and then is dry" {
   expect rosa(flock) == "Being toweled"
   run(edit flock, 3)
   expect rosa(flock) == "Dry, and needs a dunk"
+}
+
+type Wait = Int where 0 <= it <= 3000
+type Level = Int where 50 <= it <= 60
+type Upset = stand(Stance) | pour(Level) | fill | fan(Bool) | flick | dunk
+
+test "whatever upsets a bird, she has a pace only if her last three bows reached the water" (
+  upsets: List<(Upset, Wait)>,
+) {
+  set_time_limit(120s)
+
+  // This watches her beak, and doesn't read her diary.
+  var flock = going(), reached = List.filled(3, true), is_dry_bow = false, is_down = false
+  for (upset, wait) in upsets {
+    match upset {
+      :stand(stance) => flock.touch(:rosa, :place(0, stance))
+      :pour(level) => flock.cups[0] = Cup.filled_to(level)
+      :fill => flock.cups[0] = Cup {}
+      :fan(is_on) => flock.fan = Fan { x: 135, is_on }
+      :flick => flock.touch(:rosa, :flick)
+      :dunk => flock.touch(:rosa, :dunk)
+    }
+
+    for _ in 0..wait {
+      cup = flock.cups[0]
+      flock.tick()
+      bird = flock.member(:rosa).bird
+      if bird.swing.tilt >= 62.0 and not is_down { (is_down, is_dry_bow) = (true, true) }
+      if bird.swing.tilt < 45.0 { is_down = false }
+      if is_dry_bow and (not is_down or cup.is_reached(bird.pose(), bird.stance)) {
+        reached.push(is_down)
+        is_dry_bow = false
+      }
+
+      if of(flock, flock.member(:rosa)) is :steady(_) {
+        expect reached[reached.size - 3..] == [true, true, true]
+      }
+    }
+  }
+}
+
+test "a bird that keeps sipping has a pace at every tick, however quick or slow she is" {
+  set_time_limit(120s)
+  (humidity, fan_x, least, most) =
+    each((0, 135, 2.0, 4.0), (40, 465, 5.0, 9.0), (75, 465, 40.0, 50.0))
+  var flock = full_table()
+  flock.humidity = humidity
+  flock.fan = Fan { x: fan_x, is_on: true }
+  flock.touch(:rosa, :dunk)
+  run(edit flock, 4 * most.to_int_clamped())
+  for _ in 0..3 * 200 * most.to_int_clamped() {
+    flock.tick()
+    expect of(flock, flock.member(:rosa)) is :steady(seconds) and least < seconds < most
+  }
 }
