@@ -38,6 +38,9 @@ tried only in Chromium. It needs Node 22.15 or later to run or test.
     stet prove          # proves the claims
     stet release        # writes the site to site/dist
 
+A card says "Sips every" only when the three nods that the pace is timed from all reached the water, and until
+then "Finding a rhythm". The pace stays on show as she bows, and the field notes about a steady rhythm follow it.
+
 ## The towel
 
 Towel gives the selected bird a fresh start. It takes at most five seconds of the table's time, while her
@@ -98,6 +101,9 @@ These are proved too:
 - Whenever a beak gets wetter, that bird's latest nod is marked as a sip. No sip or splash is noted unless
   the beak is in the water, and a splash is noted at that bird's seat. Telling one nod from the next is
   only tested: two dips are one sip unless she rises to under 45° between them.
+- A bird's pace is the last gap among three nods in a row that are noted as sips, and those are her latest
+  but for a bow that's under way. No field note about a steady rhythm is given unless some bird has a pace.
+  That a bird who keeps sipping has one, and keeps it through each bow, is only tested.
 - "Face down" and "Face first" are given only for a bird that's as far over as it can go, with its pivot
   4 or 5 down and no hand on it. That they are given then, after four seconds, is only tested.
 - No touch moves a bird's liquid or wets it by itself: only the time that follows can. Nor does a touch

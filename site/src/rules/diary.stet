@@ -44,7 +44,10 @@ pub fn Diary.note(edit self, now: Int, bird: Bird, sipping_at: Seat?) {
   if degrees < bow_ends { @is_bowed = false }
   if not @is_bowed and (degrees >= bow_begins or sipping_at is not none) {
     @is_bowed = true
-    @nods.retain(nod => now - nod.tick < memory)
+
+    // This counts back from the nod before, whose pace stands until this one reaches the water.
+    last_tick = @nods.last()?.tick else now
+    @nods.retain(nod => last_tick - nod.tick < memory)
     is_by_hand = @last_handled is some(tick) and now - tick < push_lasts
     @nods.push(Nod { tick: now, is_by_hand, was_dry: bird.felt.water == 0 })
   }
@@ -74,8 +77,8 @@ pub fn Diary.seconds_down(self, now: Int) -> F64 {
   }
 }
 
-// Whether this is the last gap among three nods in a row that all sipped. They have to be the bird's
-// latest, but for a bow that's still under way.
+// Whether this is the last gap among three nods in a row that all sipped. They have to be the
+// bird's latest, but for a bow that's still under way.
 pub spec fn is_timed_from_sips(diary: Diary, seconds: F64) -> Bool {
   nods = diary.nods
   any last in 2..nods.size {
@@ -87,13 +90,25 @@ pub spec fn is_timed_from_sips(diary: Diary, seconds: F64) -> Bool {
   }
 }
 
-// Returns the seconds between nods, if the last two gaps were alike, the bird ended both by itself,
-// and its next nod isn't overdue.
+// Returns the seconds between sips, if the bird is keeping time and her next nod isn't overdue.
 pub fn Diary.pace(self, now: Int) -> F64? {
-  [.., first, second, third] = @nods else return none
-  if second.is_by_hand or third.is_by_hand { return none }
+  claim if result is some(seconds) { is_timed_from_sips(self, seconds) }
+
+  latest = try @nods.last()
+  if 4 * (now - latest.tick) > 5 * try even_gap(@nods) { return none }
+
+  // A bow that hasn't got to the water yet has to keep time too, but the pace is from those before.
+  timed = if @is_bowed and not latest.is_sip { @nods[..@nods.size - 1] } else { @nods[..] }
+  [.., first, second, third] = timed else return none
+  if not (first.is_sip and second.is_sip and third.is_sip) { return none }
+  ticks.to_seconds(try even_gap(timed))
+}
+
+// Returns the ticks between the last two nods, if the last two gaps were alike and recent, and the
+// bird ended both by itself.
+fn even_gap(nods: [Nod]) -> Int? {
+  [.., first, second, third] = nods else return none
+  if second.is_by_hand or third.is_by_hand or third.tick - first.tick >= memory { return none }
   gap = third.tick - second.tick
-  is_even = 5 * (gap - (second.tick - first.tick)).abs() <= gap
-  is_overdue = 4 * (now - third.tick) > 5 * gap
-  if is_even and not is_overdue { ticks.to_seconds(gap) } else { none }
+  if 5 * (gap - (second.tick - first.tick)).abs() <= gap { gap } else { none }
 }
