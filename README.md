@@ -214,6 +214,14 @@ Indexes, sums and ranges that the compiler can't prove safe are checked as the p
 - Only a solved trial counts toward your fewest changes. Any solution gets confetti, and a star adds stars.
 - The physics is tuned to be good to watch. It has the real toy's causes and effects, but not its numbers.
 
+## Known limits
+
+- The hint about a first dunk doesn't return after a towel.
+- Picking the open puzzle again starts it afresh.
+- "Under glass" can come before one last sip, or for a bird that damp air had stopped.
+- A sip's dot goes where its bow began.
+- The fan can't help in very damp air.
+
 ## The code
 
 | In site/src | What's there |
