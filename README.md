@@ -26,9 +26,14 @@ No other bird moves, and a drop on the jar's seat moves none. On the way, the ta
 would do. Anything else that you do meanwhile, such as covering a bird, counts as done before the drag.
 
 On a head or the fan, a finger that stays within 10 px of where it landed is a tap, and any other is a drag.
+
 A swipe on the picture scrolls the page, unless it begins on a bird, the jar or the fan. On any screen of at
 least 320 × 280, swipes reach every control. From 320 high, a puzzle opens with its goal, its countdown, Go
 and the selected bird in sight. On a short screen the picture shrinks for that, and the page scrolls to it.
+
+A card says "Sips every" only when the three nods that the pace is timed from all reached the water, and
+until then "Finding a rhythm". It keeps the pace on show through each bow, and the field notes about a
+steady rhythm follow it.
 
 It's a web page of HTML and SVG, written in Stet. Stet's pages are experimental, and this one has been
 tried only in Chromium. It needs Node 22.15 or later to run or test.
@@ -37,9 +42,6 @@ tried only in Chromium. It needs Node 22.15 or later to run or test.
     stet test           # runs the tests, and with --scripts listens to the chimes
     stet prove          # proves the claims
     stet release        # writes the site to site/dist
-
-A card says "Sips every" only when the three nods that the pace is timed from all reached the water, and until
-then "Finding a rhythm". The pace stays on show as she bows, and the field notes about a steady rhythm follow it.
 
 ## The towel
 
@@ -226,7 +228,7 @@ Indexes, sums and ranges that the compiler can't prove safe are checked as the p
 
 | In site/src | What's there |
 |-|-|
-| rules/ | The simulation and its claims, with no vars or views. Start with liquid, water, bird and flock, and for puzzles with attempt. |
+| rules/ | The simulation and its claims, with no vars or views. Start with liquid, water, bird and flock, for puzzles with attempt, and for drags with tables. |
 | scene/ | The SVG drawing, which takes the beak's tip, the neck's end and the water's level from the rules. |
 | panels/ | The cards, tools, charts, notes and puzzles around it. |
 | The top | The page's state: the table, the clock, gestures, keys, chimes, notes, scores and the phone's camera. |

@@ -1,5 +1,4 @@
-// A phone may have room for only one cup and its birds. This says which, and the styles do the
-// rest.
+// A phone hasn't room for all the cups. This says which one to show, and the styles do the rest.
 import ./gestures
 import ./play
 import ./rules/flock { Flock }

@@ -94,8 +94,9 @@ pub spec fn is_timed_from_sips(diary: Diary, seconds: F64) -> Bool {
 pub fn Diary.pace(self, now: Int) -> F64? {
   claim if result is some(seconds) { is_timed_from_sips(self, seconds) }
 
-  latest = try @nods.last()
-  if 4 * (now - latest.tick) > 5 * try even_gap(@nods) { return none }
+  (latest, gap) = (try @nods.last(), try even_gap(@nods))
+  is_overdue = 4 * (now - latest.tick) > 5 * gap
+  if is_overdue { return none }
 
   // A bow that hasn't got to the water yet has to keep time too, but the pace is from those before.
   timed = if @is_bowed and not latest.is_sip { @nods[..@nods.size - 1] } else { @nods[..] }

@@ -29,6 +29,7 @@ table has_bird(puzzle: Puzzle, name: Name) -> Bool {
 pub fn Puzzle.own_table(self) -> Flock {
   var flock = Flock()
   for seat, name in Name.all {
+    // Setting the birds out leaves them untouched, as a set-up needs.
     invariant flock.now == 0 and every member in flock.members {
       member.bird.felt.water == 0
         and member.bird.liquid.belly == 1000

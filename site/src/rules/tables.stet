@@ -74,6 +74,7 @@ fn Tables.take_back_carries(edit self) {
   while @homes.pop() is some(home) { @place(home) }
 }
 
+// A claim can't edit a table, so the one below goes through this.
 fn placed(take flock: Flock, to: Placing) -> Flock {
   flock.touch(to.name, :place(to.seat, to.stance))
   flock
@@ -85,12 +86,6 @@ pub proof fn placing_can_be_taken_back(flock: Flock, to: Placing, home: Placing)
     and flock.member(home.name).seat == home.seat
     and flock.member(home.name).bird.stance == home.stance
   claim identical(placed(placed(flock, to), home), flock)
-
-  there = placed(flock, to)
-  back = placed(there, home)
-  prove every i in 0..6 { back.members[i].seat == flock.members[i].seat }
-  prove every i in 0..6 { identical(back.members[i].bird, flock.members[i].bird) }
-  prove every i in 0..6 { identical(back.members[i], flock.members[i]) }
 }
 
 // Time stands still in a puzzle, except during a trial.
