@@ -176,3 +176,50 @@ test "the player's table comes back as it was, and plays on as if it had never b
 
   expect played_on[0] == played_on[1]
 }
+
+test "Warm and a hold by key wait with the player's table, and are still on when it comes back" {
+  tab = open_page()
+  for button in ["Rosa", "Warm", "Sunny"] { tab.click(button) }
+  for _ in 0..4 { tab.press(",") }
+  wait(1s)
+  expect tab.count(css(".stage .finger")) == 2
+  open_puzzle(tab, "Staircase")
+  expect tab.count(css(".finger")) == 0
+  wait(10s)
+  tab.click("Leave")
+  wait(2s)
+  expect mood(tab, "rosa") == "Warmed by a finger" and mood(tab, "sunny") == "In your hand"
+  expect -17.0 < tilt(tab, "sunny") < -16.0
+  tab.press("l")
+  expect mood(tab, "sunny") == "Dry, and needs a dunk"
+}
+
+test "a puzzle opens at the player's speed, and a reset in its trial goes back to 1× and no verdict" {
+  tab = open_page()
+  for button in ["4×", "Skye", "Fan"] { tab.click(button) }
+  open_puzzle(tab, "Monsoon")
+  expect tab.attribute("4×", "aria-pressed") == "true"
+    and text_at(tab, ".selected button") == "Rosa"
+  expect tab.count(css(".fan.on")) == 0 and tab.value("Fan position") == "855"
+  for button in ["Fan", "Go"] { tab.click(button) }
+  wait(5s)
+  tab.click("How to play")
+  tab.click(role(:button, "Reset the table"))
+  wait(20s)
+  expect tab.attribute("1×", "aria-pressed") == "true" and text_at(tab, ".countdown") == "60 s"
+  expect helpers.counts(tab) == "0 0 0" and text_at(tab, ".changes") == "0 changes, par 2"
+  expect tab.is_enabled("Go") and text_at(tab, ".verdict") == ""
+}
+
+test "picking the open puzzle again starts it afresh, and one Leave brings the player's table back" {
+  tab = open_page()
+  open_puzzle(tab, "Hurry up")
+  tab.click("Fan")
+  tab.type("Pivot", "2")
+  expect text_at(tab, ".changes") == "2 changes, par 1"
+  open_puzzle(tab, "Hurry up")
+  expect text_at(tab, ".changes") == "0 changes, par 1"
+  tab.click("Leave")
+  expect seating(tab) == ["Rosa", "Mango", "Sunny", "Minty", "Skye", "Set out Violet"]
+  expect text_at(tab, ".selected button") == "Sunny"
+}

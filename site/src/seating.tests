@@ -130,3 +130,32 @@ test "a bird that's covered while she's making way goes back to her own seat" {
   expect order(tab) == "Minty, Mango, Sunny, Rosa, Skye, Violet"
   expect helpers.mood(tab, "mango") == "Under the jar"
 }
+
+fn expect_rosa_traded_with_minty(tab: BrowserTab) {
+  expect order(tab) == "Minty, Mango, Sunny, Rosa, Skye, Violet"
+  expect text_at(tab, ".changes") == "2 changes, par 4"
+}
+
+test "a drag that the browser cancels drops the bird where she is" {
+  set_time_limit(120s)
+  table = role(:img, "The table")
+  tab = open_staircase()
+  tab.finger_down(table, 135.0, 480.0)
+  tab.finger_move(table, 1005.0, 480.0)
+  tab.cancel_touch()
+  expect_rosa_traded_with_minty(tab)
+}
+
+test "Go drops a bird that's being dragged, and the rest of that drag moves nobody" {
+  set_time_limit(120s)
+  tab = open_staircase()
+  point(tab, 135)
+  tab.pointer_down()
+  point(tab, 1005)
+  tab.press_in("Go", "enter")
+  point(tab, 1575)
+  tab.pointer_up()
+  expect_rosa_traded_with_minty(tab)
+  tab.click("Stop")
+  expect_rosa_traded_with_minty(tab)
+}

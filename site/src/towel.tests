@@ -1,6 +1,6 @@
 // The towel on the page, from the press to the fresh start.
 import test_tabs { BrowserTab, css, wait }
-import ./helpers { counts, mood, open_page, open_puzzle, text_at, tilt, wetness }
+import ./helpers { counts, mood, open_page, open_puzzle, text_at, tilt, units, wetness }
 
 with test_tabs
 
@@ -162,4 +162,62 @@ test "the help covers the towel and its key, but not in a puzzle, where it's loc
   open_puzzle(tab, "Hurry up")
   tab.click("How to play")
   expect not tab.has_text(css("dialog"), "Towel")
+}
+
+fn is_dry_and_drained(tab: BrowserTab, bird: Str) -> Bool {
+  wetness(tab, bird) == "0% wet" and units(tab, bird)[0] == 1000.0
+}
+
+test "the towel goes on when the fan, the air and a cup change, and the jar is lifted off another" {
+  tab = open_page()
+  tab.type("Humidity", "100")
+  for button in ["Rosa", "Jar", "Sunny", "Dunk"] { tab.click(button) }
+  wait(10s)
+  tab.click("Towel")
+  wait(500ms)
+  tab.click("Fan")
+  tab.type("Humidity", "70")
+  tab.type("Middle cup", "80")
+  tab.click(css(".jar"))
+  expect tab.count(css(".jar")) == 0 and tab.count(css(".fan.on")) == 1
+  expect mood(tab, "sunny") == "Being toweled"
+  wait(5s)
+  expect mood(tab, "sunny") == "Dry, and needs a dunk" and is_dry_and_drained(tab, "sunny")
+}
+
+test "a toweled bird that stands back, or whose pivot is too high, has a card that says so" {
+  tab = open_page()
+  for button in ["Rosa", "Stand back", "Towel", "Minty"] { tab.click(button) }
+  tab.type("Pivot", "5")
+  tab.click("Towel")
+  wait(5s)
+  expect is_dry_and_drained(tab, "rosa") and mood(tab, "rosa") == "Can't reach the water"
+  expect is_dry_and_drained(tab, "minty") and mood(tab, "minty") == "Too steady to tip"
+}
+
+test "the towel waits through a pause, and a second press ends the pause" {
+  tab = open_page()
+  tab.click("Rosa")
+  tab.press("t")
+  wait(1s)
+  tab.click("Pause")
+  wait(10s)
+  expect mood(tab, "rosa") == "Being toweled" and tab.is_visible("Play")
+  tab.press("t")
+  expect tab.is_visible("Pause")
+  wait(3s)
+  expect mood(tab, "rosa") == "Dry, and needs a dunk"
+}
+
+test "the hint about a first dunk doesn't return after a towel, but does after a reset" {
+  hint = "Drag my head into the cup"
+  tab = open_page()
+  expect tab.is_visible(hint)
+  tab.click("Dunk")
+  wait(3s)
+  tab.click("Towel")
+  wait(5s)
+  expect mood(tab, "sunny") == "Dry, and needs a dunk" and not tab.is_visible(hint)
+  for button in ["How to play", "Reset the table"] { tab.click(button) }
+  expect tab.is_visible(hint)
 }
