@@ -1,5 +1,6 @@
-import test_tabs { BrowserTab, css, role, wait }
+import test_tabs { BrowserTab, css, wait }
 import ./helpers { open_page, seating, text_at }
+import ./picture { Point, grab, point, sunny_legs }
 
 with test_tabs
 
@@ -25,10 +26,8 @@ test "a phone follows a bird to another cup" {
 
 test "a phone's picture holds still until a bird that's dragged to another cup is let go" {
   tab = open_phone()
-  table = role(:img, "The table")
-  tab.point_at(table, 715.0, 480.0)
-  tab.pointer_down()
-  tab.point_at(table, 572.0, 480.0)
+  grab(tab, sunny_legs)
+  point(tab, Point { x: 572.0, y: 480.0 })
   wait(1s)
   expect seating(tab) == ["Mango", "Minty"]
   tab.pointer_up()

@@ -1,13 +1,9 @@
 // What a puzzle locks, by every way that there is to try it.
-import test_tabs { BrowserTab, css, role, wait }
+import test_tabs { BrowserTab, css, wait }
 import ./helpers { mood, open_page, open_puzzle, text_at, tilt, wetness }
+import ./picture { grab, middle_cup, point, sunny_belly, sunny_head, sunny_legs, sunny_pivot }
 
 with test_tabs
-
-fn press_at(tab: BrowserTab, x: F64, y: F64) {
-  tab.point_at(role(:img, "The table"), x, y)
-  tab.pointer_down()
-}
 
 test "while setting up, time stands still and the hand's tools, the cups and the air are locked" {
   tab = open_page()
@@ -35,9 +31,9 @@ test "while setting up, time stands still and the hand's tools, the cups and the
 test "while setting up, a head, a belly and a cup ignore the pointer, and the pivot and legs don't" {
   tab = open_page()
   open_puzzle(tab, "Last drops")
-  for (x, y) in [(705.0, 195.0), (700.0, 375.0)] {
-    press_at(tab, x, y)
-    tab.point_at(role(:img, "The table"), 850.0, 330.0)
+  for spot in [sunny_head, sunny_belly] {
+    grab(tab, spot)
+    point(tab, middle_cup)
     wait(1s)
     expect tab.count(css(".finger")) == 0 and tab.count(css(".gripping")) == 0
     tab.pointer_up()
@@ -46,9 +42,9 @@ test "while setting up, a head, a belly and a cup ignore the pointer, and the pi
   tab.click(css(".cup-1 .bowl"))
   expect tab.value("Middle cup") == "58" and tilt(tab, "sunny") == 3.0
   expect tab.count(css(".stage .locked")) == 5
-  for (x, y, to_x, to_y) in [(705.0, 315.0, 705.0, 290.0), (715.0, 480.0, 660.0, 480.0)] {
-    press_at(tab, x, y)
-    tab.point_at(role(:img, "The table"), to_x, to_y)
+  for (spot, across, down) in [(sunny_pivot, 0.0, -25.0), (sunny_legs, -55.0, 0.0)] {
+    grab(tab, spot)
+    point(tab, spot.plus(across, down))
     tab.pointer_up()
   }
 

@@ -1,6 +1,7 @@
 // Going between the player's own table and the puzzles.
 import test_tabs { BrowserTab, css, role, wait }
 import ./helpers { feet_x, mood, open_page, open_puzzle, seating, text_at, tilt, wetness }
+import ./picture { Point, fan_hub, grab, point, sunny_belly, sunny_head, sunny_pivot }
 
 with test_tabs
 
@@ -80,8 +81,7 @@ test "a reload in a puzzle opens the usual table" {
 
 test "a finger that's on a belly as a puzzle opens isn't left there" {
   tab = open_page()
-  tab.point_at(role(:img, "The table"), 700.0, 375.0)
-  tab.pointer_down()
+  grab(tab, sunny_belly)
   expect mood(tab, "sunny") == "Warmed by a finger"
   for button in ["Puzzles", "Staircase"] { tab.press_in(button, "enter") }
   tab.pointer_up()
@@ -91,18 +91,15 @@ test "a finger that's on a belly as a puzzle opens isn't left there" {
 
 test "a press that began in a puzzle doesn't reach the player's table" {
   set_time_limit(120s)
-
-  // Sunny's head and pivot, the fan, and the middle cup, with how far each is then dragged.
-  (x, y, drag) =
-    each((715.0, 195.0, 0.0), (705.0, 315.0, 30.0), (855.0, 56.0, 30.0), (855.0, 350.0, 0.0))
+  middle_water = Point { x: 855.0, y: 350.0 }
+  (spot, drag) = each((sunny_head, 0.0), (sunny_pivot, 30.0), (fan_hub, 30.0), (middle_water, 0.0))
   tab = open_page()
   tab.click("Pause")
   before = readings(tab)
   open_puzzle(tab, "Staircase")
-  tab.point_at(role(:img, "The table"), x, y)
-  tab.pointer_down()
+  grab(tab, spot)
   tab.press_in("Leave", "enter")
-  tab.point_at(role(:img, "The table"), x - drag, y - drag)
+  point(tab, spot.plus(-drag, -drag))
   tab.pointer_up()
   expect readings(tab) == before and tab.is_visible("Play")
 }

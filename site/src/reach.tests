@@ -1,8 +1,12 @@
 // Whatever the screen, nothing is out of the player's reach.
 import random
-import test_tabs { BrowserTab, css, role, wait }
+import test_tabs { BrowserTab, css, wait }
 import ./helpers {
   Screen, draw_screen, is_in_sight, open_puzzle, open_touch_screen, text_at, wetness,
+}
+import ./picture {
+  fan_hub, land_finger, middle_cup, picture, slide_finger, sunny_belly, sunny_head, sunny_legs,
+  sunny_pivot,
 }
 
 with test_tabs
@@ -34,8 +38,8 @@ fn stop_at(tab: BrowserTab, y: F64) { tab.scroll_by(css("main"), 0.0, y - scroll
 
 // Brings this height in the picture to the middle of the screen, if the page goes that far.
 fn center_on(tab: BrowserTab, screen: Screen, y: F64) {
-  picture = tab.bounding_box(role(:img, "The table"))
-  stop_at(tab, scrolled(tab) + picture.y + y * picture.height / 540.0 - F64(screen.height) / 2.0)
+  box = tab.bounding_box(picture())
+  stop_at(tab, scrolled(tab) + box.y + y * box.height / 540.0 - F64(screen.height) / 2.0)
 }
 
 const phones_on_their_sides: List<Screen> = [
@@ -102,15 +106,12 @@ test "a finger that drags a bird or the fan never scrolls the page" {
   set_time_limit(120s)
   screen = each(phones_on_their_sides + [Screen { width: 768, height: 500 }])
   tab = open_touch_screen(screen)
-  table = role(:img, "The table")
-
-  // The fan, and Sunny's legs, belly, pivot and head.
-  for (x, y) in [(855.0, 56.0), (715.0, 480.0), (700.0, 375.0), (705.0, 315.0), (705.0, 195.0)] {
-    center_on(tab, screen, y)
-    tab.finger_down(table, x, y)
+  for spot in [fan_hub, sunny_legs, sunny_belly, sunny_pivot, sunny_head] {
+    center_on(tab, screen, spot.y)
+    land_finger(tab, spot)
     before = scrolled(tab)
-    for to_y in [y + 55.0, y - 55.0] {
-      tab.finger_move(table, x, to_y)
+    for down in [55.0, -55.0] {
+      slide_finger(tab, spot.plus(0.0, down))
       expect scrolled(tab) == before and tab.count(css(".gripping")) == 1
     }
 
@@ -122,11 +123,10 @@ test "on a phone that's on its side, a head that's dragged into the cup is wette
   set_time_limit(120s)
   screen = each(phones_on_their_sides)
   tab = open_touch_screen(screen)
-  table = role(:img, "The table")
   center_on(tab, screen, 260.0)
   before = scrolled(tab)
-  tab.finger_down(table, 705.0, 195.0)
-  tab.finger_move(table, 850.0, 330.0)
+  land_finger(tab, sunny_head)
+  slide_finger(tab, middle_cup)
   wait(1s)
   expect wetness(tab, "sunny") == "100% wet" and scrolled(tab) == before
 }

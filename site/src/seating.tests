@@ -1,18 +1,18 @@
 // Dragging a bird by her legs. Close to their cups, the birds' feet are at 135, 435, 705, 1005,
 // 1275 and 1575.
 import random
-import test_tabs { BrowserTab, role }
+import test_tabs { BrowserTab }
 import ./helpers { feet_x, open_page, open_puzzle, seating, text_at }
+import ./picture { Point, grab, land_finger, point, slide_finger, sunny_legs }
 
 with test_tabs
 
-fn point(tab: BrowserTab, x: Int) { tab.point_at(role(:img, "The table"), F64(x), 480.0) }
+fn legs_at(x: Int) -> Point { Point { x: F64(x), y: sunny_legs.y } }
 
 // Presses at the first place, and lets go at the last.
 fn drag_legs(tab: BrowserTab, way: [Int]) {
-  point(tab, way[0])
-  tab.pointer_down()
-  for x in way[1..] { point(tab, x) }
+  grab(tab, legs_at(way[0]))
+  for x in way[1..] { point(tab, legs_at(x)) }
   tab.pointer_up()
 }
 
@@ -93,10 +93,9 @@ test "whatever way a drag takes, the birds are where the place that it has got t
 
     // The jar may be in front of one side of her legs.
     grip = if model[bird].seat % 2 == 0 { 30 } else { -30 }
-    point(tab, model[bird].x() + grip)
-    tab.pointer_down()
+    grab(tab, legs_at(model[bird].x() + grip))
     way = List.filled_by(1 + rng.below(5), _ => draw_place(edit rng))
-    for place in way { point(tab, place.x() + grip) }
+    for place in way { point(tab, legs_at(place.x() + grip)) }
     model = after_drop(model, bird, way[way.size - 1], covered)
     expect feet_x(tab, birds[bird].lower_ascii()) == F64(model[bird].x())
     tab.pointer_up()
@@ -106,12 +105,11 @@ test "whatever way a drag takes, the birds are where the place that it has got t
 
 test "two fingers that drag two birds across each other make just two trades" {
   set_time_limit(120s)
-  table = role(:img, "The table")
   tab = open_staircase()
-  tab.finger_down(table, 135.0, 480.0, finger: 1)
-  tab.finger_down(table, 1575.0, 480.0, finger: 2)
-  for (finger, x) in [(1, 1275.0), (2, 435.0), (1, 1005.0), (2, 705.0)] {
-    tab.finger_move(table, x, 480.0, finger: finger)
+  land_finger(tab, legs_at(135), finger: 1)
+  land_finger(tab, legs_at(1575), finger: 2)
+  for (finger, x) in [(1, 1275), (2, 435), (1, 1005), (2, 705)] {
+    slide_finger(tab, legs_at(x), finger: finger)
   }
 
   for finger in each([1, 2], [2, 1]) { tab.finger_up(finger: finger) }
@@ -121,11 +119,10 @@ test "two fingers that drag two birds across each other make just two trades" {
 test "a bird that's covered while she's making way goes back to her own seat" {
   set_time_limit(120s)
   tab = open_staircase()
-  point(tab, 135)
-  tab.pointer_down()
-  point(tab, 435)
+  grab(tab, legs_at(135))
+  point(tab, legs_at(435))
   for key in ["[", "j"] { tab.press(key) }
-  point(tab, 1005)
+  point(tab, legs_at(1005))
   tab.pointer_up()
   expect order(tab) == "Minty, Mango, Sunny, Rosa, Skye, Violet"
   expect helpers.mood(tab, "mango") == "Under the jar"
@@ -138,10 +135,9 @@ fn expect_rosa_traded_with_minty(tab: BrowserTab) {
 
 test "a drag that the browser cancels drops the bird where she is" {
   set_time_limit(120s)
-  table = role(:img, "The table")
   tab = open_staircase()
-  tab.finger_down(table, 135.0, 480.0)
-  tab.finger_move(table, 1005.0, 480.0)
+  land_finger(tab, legs_at(135))
+  slide_finger(tab, legs_at(1005))
   tab.cancel_touch()
   expect_rosa_traded_with_minty(tab)
 }
@@ -149,11 +145,10 @@ test "a drag that the browser cancels drops the bird where she is" {
 test "Go drops a bird that's being dragged, and the rest of that drag moves nobody" {
   set_time_limit(120s)
   tab = open_staircase()
-  point(tab, 135)
-  tab.pointer_down()
-  point(tab, 1005)
+  grab(tab, legs_at(135))
+  point(tab, legs_at(1005))
   tab.press_in("Go", "enter")
-  point(tab, 1575)
+  point(tab, legs_at(1575))
   tab.pointer_up()
   expect_rosa_traded_with_minty(tab)
   tab.click("Stop")

@@ -1,20 +1,20 @@
-// Telling a tap from a drag. Sunny's head is at (720, 195) in the picture, and the fan at (855,
-// 56).
+// Telling a tap from a drag.
 import random
-import test_tabs { BrowserTab, css, role, wait }
+import test_tabs { BrowserTab, css, wait }
 import ./helpers { Screen, draw_screen, open_touch_screen, tilt }
+import ./picture {
+  Point, fan_hub, grab, land_finger, picture, point, slide_finger, sunny_head, sunny_pivot,
+}
 
 with test_tabs
 
-fn units_per_pixel(tab: BrowserTab) -> F64 {
-  1710.0 / tab.bounding_box(role(:img, "The table")).width
-}
+fn units_per_pixel(tab: BrowserTab) -> F64 { 1710.0 / tab.bounding_box(picture()).width }
 
 // Lands a finger on a point of the picture, slips it this many pixels, and lifts it.
-fn slip(tab: BrowserTab, x: F64, y: F64, across: F64, down: F64) {
-  (table, scale) = (role(:img, "The table"), units_per_pixel(tab))
-  tab.finger_down(table, x, y)
-  tab.finger_move(table, x + across * scale, y + down * scale)
+fn slip(tab: BrowserTab, spot: Point, across: F64, down: F64) {
+  scale = units_per_pixel(tab)
+  land_finger(tab, spot)
+  slide_finger(tab, spot.plus(across * scale, down * scale))
   tab.finger_up()
 }
 
@@ -24,12 +24,12 @@ test "a tap that slips 8 px flicks a head or switches the fan, and a drag of 30 
   set_time_limit(120s)
   (width, height) = each((768, 954), (390, 664))
   tab = open_touch_screen(Screen { width, height })
-  slip(tab, 720.0, 195.0, 8.0, 0.0)
+  slip(tab, sunny_head, 8.0, 0.0)
   wait(400ms)
   expect tilt(tab, "sunny") > 20.0
-  slip(tab, 855.0, 56.0, 8.0, 0.0)
+  slip(tab, fan_hub, 8.0, 0.0)
   expect is_fan_on(tab) and tab.value("Fan position") == "855"
-  slip(tab, 855.0, 56.0, 30.0, 0.0)
+  slip(tab, fan_hub, 30.0, 0.0)
   expect is_fan_on(tab) and tab.value("Fan position") == if width == 768 { "925" } else { "900" }
 }
 
@@ -40,12 +40,12 @@ test "on any screen and in any direction, a finger taps within 10 px, and drags 
   for (pixels, is_tap) in [(10.0 * rng.float(), true), (10.0, true), (10.5, false)] {
     angle = (360.0 * rng.float()).to_radians()
     (across, down) = (pixels * angle.cos(), pixels * angle.sin())
-    slip(tab, 720.0, 195.0, across, down)
+    slip(tab, sunny_head, across, down)
     wait(400ms)
     expect (tilt(tab, "sunny") > 20.0) == is_tap
 
     was_on = is_fan_on(tab)
-    slip(tab, 855.0, 56.0, across, down)
+    slip(tab, fan_hub, across, down)
     expect (is_fan_on(tab) != was_on) == is_tap
     slide = if is_tap { 0.0 } else { (across * units_per_pixel(tab)).round() }
     expect helpers.numbers_at(tab, ".fan", "transform")[0] == 855.0 + slide
@@ -56,9 +56,8 @@ test "on any screen and in any direction, a finger taps within 10 px, and drags 
 test "a finger that goes further and comes back has dragged" {
   set_time_limit(120s)
   tab = open_touch_screen(Screen { width: 768, height: 954 })
-  table = role(:img, "The table")
-  tab.finger_down(table, 855.0, 56.0)
-  for x in [855.0 + 12.0 * units_per_pixel(tab), 855.0] { tab.finger_move(table, x, 56.0) }
+  land_finger(tab, fan_hub)
+  for across in [12.0 * units_per_pixel(tab), 0.0] { slide_finger(tab, fan_hub.plus(across, 0.0)) }
   tab.finger_up()
   expect not is_fan_on(tab) and tab.value("Fan position") == "855"
 }
@@ -66,12 +65,10 @@ test "a finger that goes further and comes back has dragged" {
 test "the mouse has no such slack, and nor has a finger on a pivot" {
   set_time_limit(120s)
   tab = open_touch_screen(Screen { width: 768, height: 954 })
-  table = role(:img, "The table")
-  tab.point_at(table, 855.0, 56.0)
-  tab.pointer_down()
-  tab.point_at(table, 870.0, 56.0)
+  grab(tab, fan_hub)
+  point(tab, fan_hub.plus(15.0, 0.0))
   tab.pointer_up()
   expect not is_fan_on(tab) and tab.value("Fan position") == "870"
-  slip(tab, 705.0, 315.0, 0.0, -6.0)
+  slip(tab, sunny_pivot, 0.0, -6.0)
   expect tab.value("Pivot") == "1"
 }

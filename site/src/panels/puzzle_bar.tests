@@ -1,5 +1,6 @@
-import test_tabs { BrowserTab, css, role, wait }
+import test_tabs { BrowserTab, css, wait }
 import ../helpers { counts, mood, open_page, open_puzzle, run_trial, text_at, tilt, wetness }
+import ../picture { Point, fan_hub, grab, point, sunny_belly, sunny_head, sunny_legs, sunny_pivot }
 
 with test_tabs
 
@@ -90,10 +91,15 @@ fn meddle(tab: BrowserTab) {
   tab.click("Sunny")
   for control in tools[..] + sliders { expect tab.is_disabled(control) }
   for key in ["d", "f", ".", ",", "l", "w", "b", "j", "[", "[", "j"] { tab.press(key) }
-  for (x, y) in [(715.0, 195.0), (700.0, 375.0), (705.0, 315.0), (715.0, 480.0), (1575.0, 56.0)] {
-    tab.point_at(role(:img, "The table"), x, y)
-    tab.pointer_down()
-    tab.point_at(role(:img, "The table"), x - 200.0, y + 30.0)
+  for spot in [
+    sunny_head,
+    sunny_belly,
+    sunny_pivot,
+    sunny_legs,
+    Point { x: 1575.0, y: fan_hub.y },
+  ] {
+    grab(tab, spot)
+    point(tab, spot.plus(-200.0, 30.0))
     wait(100ms)
     tab.pointer_up()
   }

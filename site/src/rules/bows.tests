@@ -1,7 +1,6 @@
 // A bird whose pivot is 3 down or higher always gets up from a bow.
 import ./flock { Fan, Flock, Touch }
 import ./helpers { full_table }
-import ./mood
 import ./shape { Degrees }
 import ./ticks
 import ./water { Cup, Percent }
