@@ -1,5 +1,5 @@
-import test_tabs { BrowserTab, css, wait }
-import ./helpers { open_page }
+import test_tabs { css, wait }
+import ./helpers { open_page, open_with_only_sunny }
 
 type SilentSpeaker {}
 
@@ -10,17 +10,6 @@ SilentSpeaker is Speaker {
 with test_tabs, Speaker = SilentSpeaker {}
 
 fn heard() -> List<F64> { Speaker.strike.calls.map(call => call.args.pitch) }
-
-// A table with only Sunny on it, who's dry.
-fn open_quiet_page() -> BrowserTab {
-  tab = open_page()
-  for bird in ["Rosa", "Mango", "Minty", "Skye"] {
-    tab.click(bird)
-    tab.click("Put away")
-  }
-
-  tab
-}
 
 test "nothing rings until the chimes are switched on, or after they're switched off" {
   tab = open_page()
@@ -34,7 +23,7 @@ test "nothing rings until the chimes are switched on, or after they're switched 
 }
 
 test "a sip rings once however long it lasts, and a miss doesn't ring" {
-  tab = open_quiet_page()
+  tab = open_with_only_sunny()
   tab.click("Chimes")
   tab.click("Stand back")
   tab.click("Dunk")

@@ -9,6 +9,17 @@ pub fn open_page() -> BrowserTab {
   tab
 }
 
+// A table with only Sunny on it, who's dry.
+pub fn open_with_only_sunny() -> BrowserTab {
+  tab = open_page()
+  for bird in ["Rosa", "Mango", "Minty", "Skye"] {
+    tab.click(bird)
+    tab.click("Put away")
+  }
+
+  tab
+}
+
 pub data Screen { width: Int, height: Int }
 
 // Small screens come up most. A screen takes seconds to try, so tests draw a few from seeds, and

@@ -1,5 +1,5 @@
 // What a puzzle locks, by every way that there is to try it.
-import test_tabs { BrowserTab, css, wait }
+import test_tabs { css, wait }
 import ./helpers { mood, open_page, open_puzzle, text_at, tilt, wetness }
 import ./picture { grab, middle_cup, point, sunny_belly, sunny_head, sunny_legs, sunny_pivot }
 

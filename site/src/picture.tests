@@ -1,13 +1,26 @@
 // Pointing at the picture and measuring it, for the page's tests. The numbers here are the tests'
 // own, and none comes from the rules or the drawing.
-import test_tabs { BrowserTab, role }
+import test_tabs { BoundingBox, BrowserTab, role }
 
 pub fn picture() -> Text { role(:img, "The table") }
 
-// A point in the picture, which is 1710 lengths wide.
+// The picture is 1710 of its own lengths wide, whatever its size on the screen.
+pub fn lengths_per_pixel(tab: BrowserTab) -> F64 { 1710.0 / tab.bounding_box(picture()).width }
+
+// This is in the picture's lengths, unless a test says that it's on the screen.
 pub data Point { x: F64, y: F64 }
 
 pub fn Point.plus(self, across: F64, down: F64) -> Point { Point { x: @x + across, y: @y + down } }
+
+pub fn Point.distance_to(self, other: Point) -> F64 { (@x - other.x).hypot(@y - other.y) }
+
+pub fn Point.is_in_box(self, box: BoundingBox) -> Bool {
+  box.x < @x < box.x + box.width and box.y < @y < box.y + box.height
+}
+
+pub fn center_of(box: BoundingBox) -> Point {
+  Point { x: box.x + box.width / 2.0, y: box.y + box.height / 2.0 }
+}
 
 // Sunny as the page opens. She faces right, with her head straight above her pivot.
 pub const sunny_head = Point { x: 705.0, y: 195.0 }

@@ -5,8 +5,8 @@ import ./helpers {
   Screen, draw_screen, is_in_sight, open_puzzle, open_touch_screen, text_at, wetness,
 }
 import ./picture {
-  fan_hub, land_finger, middle_cup, picture, slide_finger, sunny_belly, sunny_head, sunny_legs,
-  sunny_pivot,
+  fan_hub, land_finger, lengths_per_pixel, middle_cup, picture, slide_finger, sunny_belly,
+  sunny_head, sunny_legs, sunny_pivot,
 }
 
 with test_tabs
@@ -38,8 +38,8 @@ fn stop_at(tab: BrowserTab, y: F64) { tab.scroll_by(css("main"), 0.0, y - scroll
 
 // Brings this height in the picture to the middle of the screen, if the page goes that far.
 fn center_on(tab: BrowserTab, screen: Screen, y: F64) {
-  box = tab.bounding_box(picture())
-  stop_at(tab, scrolled(tab) + box.y + y * box.height / 540.0 - F64(screen.height) / 2.0)
+  on_screen = tab.bounding_box(picture()).y + y / lengths_per_pixel(tab)
+  stop_at(tab, scrolled(tab) + on_screen - F64(screen.height) / 2.0)
 }
 
 const phones_on_their_sides: List<Screen> = [

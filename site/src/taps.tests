@@ -3,16 +3,15 @@ import random
 import test_tabs { BrowserTab, css, wait }
 import ./helpers { Screen, draw_screen, open_touch_screen, tilt }
 import ./picture {
-  Point, fan_hub, grab, land_finger, picture, point, slide_finger, sunny_head, sunny_pivot,
+  Point, fan_hub, grab, land_finger, lengths_per_pixel, point, slide_finger, sunny_head,
+  sunny_pivot,
 }
 
 with test_tabs
 
-fn units_per_pixel(tab: BrowserTab) -> F64 { 1710.0 / tab.bounding_box(picture()).width }
-
 // Lands a finger on a point of the picture, slips it this many pixels, and lifts it.
 fn slip(tab: BrowserTab, spot: Point, across: F64, down: F64) {
-  scale = units_per_pixel(tab)
+  scale = lengths_per_pixel(tab)
   land_finger(tab, spot)
   slide_finger(tab, spot.plus(across * scale, down * scale))
   tab.finger_up()
@@ -47,7 +46,7 @@ test "on any screen and in any direction, a finger taps within 10 px, and drags 
     was_on = is_fan_on(tab)
     slip(tab, fan_hub, across, down)
     expect (is_fan_on(tab) != was_on) == is_tap
-    slide = if is_tap { 0.0 } else { (across * units_per_pixel(tab)).round() }
+    slide = if is_tap { 0.0 } else { (across * lengths_per_pixel(tab)).round() }
     expect helpers.numbers_at(tab, ".fan", "transform")[0] == 855.0 + slide
     tab.reload()
   }
@@ -57,7 +56,10 @@ test "a finger that goes further and comes back has dragged" {
   set_time_limit(120s)
   tab = open_touch_screen(Screen { width: 768, height: 954 })
   land_finger(tab, fan_hub)
-  for across in [12.0 * units_per_pixel(tab), 0.0] { slide_finger(tab, fan_hub.plus(across, 0.0)) }
+  for across in [12.0 * lengths_per_pixel(tab), 0.0] {
+    slide_finger(tab, fan_hub.plus(across, 0.0))
+  }
+
   tab.finger_up()
   expect not is_fan_on(tab) and tab.value("Fan position") == "855"
 }

@@ -1,5 +1,7 @@
 import test_tabs { BrowserTab, css, wait }
-import ../helpers { counts, mood, open_page, open_puzzle, run_trial, text_at, tilt, wetness }
+import ../helpers {
+  Screen, counts, is_in_sight, mood, open_page, open_puzzle, run_trial, text_at, tilt, wetness,
+}
 import ../picture { Point, fan_hub, grab, point, sunny_belly, sunny_head, sunny_legs, sunny_pivot }
 
 with test_tabs
@@ -72,7 +74,8 @@ test "field notes are found during a trial" {
   expect text_at(tab, ".found strong") == "Tailwind"
 }
 
-fn open_staircase() -> BrowserTab {
+// Staircase, set up with four changes that solve it.
+fn open_staircase_solution() -> BrowserTab {
   tab = open_page()
   open_puzzle(tab, "Staircase")
   tab.click("Jar")
@@ -91,13 +94,8 @@ fn meddle(tab: BrowserTab) {
   tab.click("Sunny")
   for control in tools[..] + sliders { expect tab.is_disabled(control) }
   for key in ["d", "f", ".", ",", "l", "w", "b", "j", "[", "[", "j"] { tab.press(key) }
-  for spot in [
-    sunny_head,
-    sunny_belly,
-    sunny_pivot,
-    sunny_legs,
-    Point { x: 1575.0, y: fan_hub.y },
-  ] {
+  fan = Point { x: 1575.0, y: fan_hub.y }
+  for spot in [sunny_head, sunny_belly, sunny_pivot, sunny_legs, fan] {
     grab(tab, spot)
     point(tab, spot.plus(-200.0, 30.0))
     wait(100ms)
@@ -109,7 +107,7 @@ fn meddle(tab: BrowserTab) {
 
 test "no speed, pause or meddling changes a trial, or the table after its verdict" {
   set_time_limit(120s)
-  tab = open_staircase()
+  tab = open_staircase_solution()
   for button in ["4×", "Go"] { tab.click(button) }
   wait(2s)
   meddle(tab)
@@ -131,7 +129,7 @@ test "no speed, pause or meddling changes a trial, or the table after its verdic
 }
 
 test "Stop ends a trial with no verdict, and the set-up is back" {
-  tab = open_staircase()
+  tab = open_staircase_solution()
   cards = text_at(tab, ".cards")
   for button in ["4×", "Go"] { tab.click(button) }
   wait(5s)
@@ -178,9 +176,7 @@ test "the goal, the countdown and Go are in sight with the birds, on a laptop an
     for part in [
       ".goal", ".counts", ".changes", ".countdown", "#trial", ".rosa .eye", ".mango .foot",
     ] {
-      box = tab.bounding_box(css(":is(.puzzle, .stage) {part}"))
-      expect box.x >= 0.0 and box.x + box.width <= F64(width)
-      expect box.y >= 0.0 and box.y + box.height <= F64(height)
+      expect is_in_sight(tab, Screen { width, height }, css(":is(.puzzle, .stage) {part}"))
     }
   }
 }

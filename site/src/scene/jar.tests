@@ -1,18 +1,16 @@
 // These trace the outlines that are drawn, and take no measurement from the rules or the jar.
-import test_tabs { BoundingBox, BrowserTab, css, role, wait }
+import test_tabs { BoundingBox, BrowserTab, css, wait }
 import ../helpers { mood, numbers_at, numbers_in, open_page }
+import ../picture { Point, center_of, lengths_per_pixel, picture }
 
 with test_tabs
 
-// A point in the picture.
-data Spot { x: F64, y: F64 }
-
-fn between(a: Spot, b: Spot, t: F64) -> Spot {
-  Spot { x: a.x + (b.x - a.x) * t, y: a.y + (b.y - a.y) * t }
+fn between(a: Point, b: Point, t: F64) -> Point {
+  Point { x: a.x + (b.x - a.x) * t, y: a.y + (b.y - a.y) * t }
 }
 
 // A point of the line or the Bézier curve that has these control points.
-fn along(take points: List<Spot>, t: F64) -> Spot {
+fn along(take points: List<Point>, t: F64) -> Point {
   while points.size > 1 {
     points = List.filled_by(points.size - 1, i => between(points[i], points[i + 1], t))
   }
@@ -21,18 +19,19 @@ fn along(take points: List<Spot>, t: F64) -> Spot {
 }
 
 // Points along a path that has one piece, and only absolute commands.
-fn trace_path(path: Str) -> List<Spot> {
+fn trace_path(path: Str) -> List<Point> {
   var spaced = path.replace(",", " ")
   for letter in "MLHVQCSZ".chars { spaced = spaced.replace("{letter}", "|{letter} ") }
 
-  var spots = List<Spot>(), last = List<Spot>()
+  var spots = List<Point>(), last = List<Point>()
   for command in spaced.split('|').list()[1..] {
     numbers = numbers_in(command)
-    pairs = List.filled_by(numbers.size / 2, i => Spot { x: numbers[2 * i], y: numbers[2 * i + 1] })
+    pairs =
+      List.filled_by(numbers.size / 2, i => Point { x: numbers[2 * i], y: numbers[2 * i + 1] })
     at = spots.last() else pairs[0]
     last = [at] + match command[0] {
-      'H' => [Spot { x: numbers[0], y: at.y }]
-      'V' => [Spot { x: at.x, y: numbers[0] }]
+      'H' => [Point { x: numbers[0], y: at.y }]
+      'V' => [Point { x: at.x, y: numbers[0] }]
       'S' => [between(last[last.size - 2], at, 2.0)] + pairs
       'Z' => [spots[0]]
       else => pairs
@@ -46,29 +45,29 @@ fn trace_path(path: Str) -> List<Spot> {
 
 // Where something is on the screen, in the picture's lengths.
 fn box_of(tab: BrowserTab, selector: Str) -> BoundingBox {
-  (picture, box) = (tab.bounding_box(role(:img, "The table")), tab.bounding_box(css(selector)))
-  scale = 1710.0 / picture.width
+  (whole, box) = (tab.bounding_box(picture()), tab.bounding_box(css(selector)))
+  scale = lengths_per_pixel(tab)
   BoundingBox {
-    x: (box.x - picture.x) * scale,
-    y: (box.y - picture.y) * scale,
+    x: (box.x - whole.x) * scale,
+    y: (box.y - whole.y) * scale,
     width: box.width * scale,
     height: box.height * scale,
   }
 }
 
 // Traces a path that `group` moves and may mirror, and checks that the browser puts it there too.
-fn outline(tab: BrowserTab, group: Str, path: Str) -> List<Spot> {
+fn outline(tab: BrowserTab, group: Str, path: Str) -> List<Point> {
   move = numbers_at(tab, group, "transform")
   facing = move.get(2) else 1.0
   spots = trace_path(tab.attribute(css(path), "d") else panic("{path} has no outline"))
-    .map(it => Spot { x: move[0] + facing * it.x, y: move[1] + it.y })
+    .map(it => Point { x: move[0] + facing * it.x, y: move[1] + it.y })
   (box, xs, ys) = (box_of(tab, path), spots.map(it => it.x), spots.map(it => it.y))
   expect xs.min() is some(left) and (left - box.x).abs() < 1.0
   expect ys.max() is some(bottom) and (bottom - box.y - box.height).abs() < 1.0
   spots
 }
 
-fn is_inside(spot: Spot, shape: [Spot]) -> Bool {
+fn is_in_outline(spot: Point, shape: [Point]) -> Bool {
   var crossings = 0
   for i, a in shape {
     b = shape[(i + 1) % shape.size]
@@ -82,7 +81,7 @@ fn is_inside(spot: Spot, shape: [Spot]) -> Bool {
 
 // Whether any line of the jar, or its base, is in a cup's bowl, water or stem, or touches one.
 fn cuts_cup(tab: BrowserTab, cup: Int) -> Bool {
-  var lines = List<Spot>()
+  var lines = List<Point>()
   for n in 1..=tab.count(css(".jar > path")) {
     lines.append(outline(tab, "g:has(> .jar)", ".jar > path:nth-of-type({n})"))
   }
@@ -99,7 +98,7 @@ fn cuts_cup(tab: BrowserTab, cup: Int) -> Bool {
     }))
 
     box_of(tab, ".jar rect").overlaps(box)
-      or near.any(a => is_inside(a, shape) or shape.any(b => (a.x - b.x).hypot(a.y - b.y) < 3.0))
+      or near.any(a => is_in_outline(a, shape) or shape.any(b => a.distance_to(b) < 3.0))
   })
 }
 
@@ -132,7 +131,7 @@ fn parts_under_glass(tab: BrowserTab, bird: Str) -> List<Bool> {
   glass = outline(tab, "g:has(> .jar)", ".jar > path:first-of-type")
   [".eye", ".pin", ".belly .glass", ".foot"].map(part => {
     box = box_of(tab, ".stage .{bird.lower_ascii()} {part}")
-    is_inside(Spot { x: box.x + box.width / 2.0, y: box.y + box.height / 2.0 }, glass)
+    is_in_outline(center_of(box), glass)
   })
 }
 

@@ -1,61 +1,36 @@
 // These hold the brief's rules to where things land on the screen, after every transform and style.
-// They take no measurement from the rules.
-import test_tabs { BoundingBox, BrowserTab, css, role, wait }
-import ../helpers { numbers_at, numbers_in, open_page, tilt, units, wetness }
+// They take no measurement from the rules. Their points are on the screen, in pixels.
+import test_tabs { BrowserTab, css, wait }
+import ../helpers { numbers_at, numbers_in, open_page, open_with_only_sunny, tilt, units, wetness }
+import ../picture { Point, center_of, lengths_per_pixel, point, sunny_pivot }
 
 with test_tabs
 
-// A point on the screen, in pixels.
-data Spot { x: F64, y: F64 }
-
-fn middle(box: BoundingBox) -> Spot {
-  Spot { x: box.x + box.width / 2.0, y: box.y + box.height / 2.0 }
-}
-
-fn middle_of(tab: BrowserTab, selector: Str) -> Spot { middle(tab.bounding_box(css(selector))) }
+fn center_at(tab: BrowserTab, selector: Str) -> Point { center_of(tab.bounding_box(css(selector))) }
 
 // Finds a point of a bird's body on the screen. A tilted path's box is too loose for that, so this
 // goes by two parts whose middles are known: the collar, at the body's origin, and the eye.
-fn on_screen(tab: BrowserTab, bird: Str, facing: F64, x: F64, y: F64) -> Spot {
-  (collar, eye) = (middle_of(tab, "{bird} .collar"), middle_of(tab, "{bird} .eye"))
+fn on_screen(tab: BrowserTab, bird: Str, facing: F64, x: F64, y: F64) -> Point {
+  (collar, eye) = (center_at(tab, "{bird} .collar"), center_at(tab, "{bird} .eye"))
   (eye_x, eye_y) =
     (numbers_at(tab, "{bird} .eye", "cx")[0], numbers_at(tab, "{bird} .eye", "cy")[0])
   (across, down) = ((eye.x - collar.x) * facing, eye.y - collar.y)
   reach = x.hypot(y) * across.hypot(down) / eye_x.hypot(eye_y)
   angle = y.atan2(x) + down.atan2(across) - eye_y.atan2(eye_x)
-  Spot { x: collar.x + facing * reach * angle.cos(), y: collar.y + reach * angle.sin() }
+  Point { x: collar.x + facing * reach * angle.cos(), y: collar.y + reach * angle.sin() }
 }
 
-fn is_near(a: Spot, b: Spot) -> Bool { (a.x - b.x).hypot(a.y - b.y) < 0.5 }
+fn is_near(a: Point, b: Point) -> Bool { a.distance_to(b) < 0.5 }
 
-fn is_inside(spot: Spot, box: BoundingBox) -> Bool {
-  box.x < spot.x < box.x + box.width and box.y < spot.y < box.y + box.height
-}
-
-fn beak_tip(tab: BrowserTab, bird: Str, facing: F64) -> Spot {
+fn beak_tip(tab: BrowserTab, bird: Str, facing: F64) -> Point {
   [x, y] = numbers_at(tab, "{bird} .beak-tip", "d")[6..8] else panic("the beak has no tip")
   tip = on_screen(tab, bird, facing, x, y)
-  expect is_inside(tip, tab.bounding_box(css("{bird} .beak-tip")))
+  expect tip.is_in_box(tab.bounding_box(css("{bird} .beak-tip")))
   tip
 }
 
-// The pixels in one of the picture's lengths.
-fn scale(tab: BrowserTab) -> F64 { tab.bounding_box(role(:img, "The table")).width / 1710.0 }
-
 fn facing_of(seat: Int) -> F64 {
   if seat % 2 == 0 { 1.0 } else { -1.0 }
-}
-
-// A table with only Sunny on it, in the first seat.
-fn open_with_one_bird() -> BrowserTab {
-  tab = open_page()
-  for bird in ["Rosa", "Mango", "Minty", "Skye"] {
-    tab.click(bird)
-    tab.click("Put away")
-  }
-
-  for _ in 0..2 { tab.click("Move left") }
-  tab
 }
 
 // Dunks Sunny, and returns whether that wet her beak, and whether its tip is drawn in the water.
@@ -66,13 +41,14 @@ fn dunk(tab: BrowserTab, seat: Int) -> (Bool, Bool) {
   tip = beak_tip(tab, ".stage .sunny", facing_of(seat))
   (
     numbers_in(wetness(tab, "sunny"))[0] > before,
-    is_inside(tip, tab.bounding_box(css(".cup-{seat / 2} .water"))),
+    tip.is_in_box(tab.bounding_box(css(".cup-{seat / 2} .water"))),
   )
 }
 
 test "in every seat, a beak gets wet just if its tip is drawn inside the water" {
   set_time_limit(120s)
-  tab = open_with_one_bird()
+  tab = open_with_only_sunny()
+  for _ in 0..2 { tab.click("Move left") }
   for seat in 0..6 {
     cup = ["Left cup", "Middle cup", "Right cup"][seat / 2]
     tab.type(cup, "100")
@@ -88,11 +64,12 @@ test "in every seat, a beak gets wet just if its tip is drawn inside the water" 
     // 107.5 ahead of her feet, and the middle of the cup is 150 ahead.
     tip = beak_tip(tab, ".stage .sunny", facing_of(seat))
     water = tab.bounding_box(css(".cup-{seat / 2} .water"))
-    expect ((water.y - tip.y) / scale(tab) - 0.24).abs() < 0.1
-    expect ((middle(water).x - tip.x) * facing_of(seat) / scale(tab) - 42.5).abs() < 0.1
+    expect ((water.y - tip.y) * lengths_per_pixel(tab) - 0.24).abs() < 0.1
+    expect ((center_of(water).x - tip.x) * facing_of(seat) * lengths_per_pixel(tab) - 42.5).abs()
+      < 0.1
 
     // The bowl is 136 wide, and has just begun to curve in at this level.
-    expect (water.width / scale(tab) - 135.8).abs() < 0.1
+    expect (water.width * lengths_per_pixel(tab) - 135.8).abs() < 0.1
     tab.type(cup, "60")
     expect dunk(tab, seat) == (true, true)
     tab.type(cup, "0")
@@ -104,14 +81,14 @@ test "in every seat, a beak gets wet just if its tip is drawn inside the water" 
 fn end_above_pool(tab: BrowserTab, facing: F64) -> F64 {
   [x, y, ..] = numbers_at(tab, ".stage .sunny .tube", "d") else panic("the neck has no end")
   end = on_screen(tab, ".stage .sunny", facing, x, y)
-  expect is_inside(end, tab.bounding_box(css(".stage .sunny .tube")))
-  (tab.bounding_box(css(".stage .sunny .belly-pool")).y - end.y) / scale(tab)
+  expect end.is_in_box(tab.bounding_box(css(".stage .sunny .tube")))
+  (tab.bounding_box(css(".stage .sunny .belly-pool")).y - end.y) * lengths_per_pixel(tab)
 }
 
 // Drags the pointer round a pivot at `x`, to this many degrees from straight above it.
 fn point_round(tab: BrowserTab, x: F64, degrees: F64) {
   angle = degrees.to_radians()
-  tab.point_at(role(:img, "The table"), x + 120.0 * angle.sin(), 315.0 - 120.0 * angle.cos())
+  point(tab, Point { x, y: sunny_pivot.y }.plus(120.0 * angle.sin(), -120.0 * angle.cos()))
 }
 
 test "a neck drains only once its end is drawn out of the pool, and until the pool is back at it" {
@@ -153,8 +130,8 @@ test "the close-up's rings are on the neck's end and the beak's tip, and each li
 
   [x, y, ..] = numbers_at(tab, ".close-up .tube", "d") else panic("the neck has no end")
   (end, tip) = (on_screen(tab, ".close-up", 1.0, x, y), beak_tip(tab, ".close-up", 1.0))
-  expect is_near(middle_of(tab, ".ring:not(.beak-ring)"), end)
-  expect is_near(middle_of(tab, ".beak-ring"), tip)
+  expect is_near(center_at(tab, ".ring:not(.beak-ring)"), end)
+  expect is_near(center_at(tab, ".beak-ring"), tip)
 }
 
 test "a splash is drawn on the water where the beak went in, and only for a moment" {
@@ -165,9 +142,9 @@ test "a splash is drawn on the water where the beak went in, and only for a mome
   expect tab.count(css(".sunny .splash")) == 0
   tab.click("Stand back")
   wait(200ms)
-  ripple = middle_of(tab, ".sunny .splash ellipse:first-child")
+  ripple = center_at(tab, ".sunny .splash ellipse:first-child")
   expect (ripple.y - tab.bounding_box(css(".cup-1 .water")).y).abs() < 0.5
-  expect (ripple.x - beak_tip(tab, ".stage .sunny", 1.0).x).abs() / scale(tab) < 8.0
+  expect (ripple.x - beak_tip(tab, ".stage .sunny", 1.0).x).abs() * lengths_per_pixel(tab) < 8.0
   wait(1s)
   expect tab.count(css(".sunny .splash")) == 0
 }
@@ -179,8 +156,8 @@ test "the jar is drawn round its own bird, whichever way that faces" {
   tab.click("Pause")
   tab.click("Jar")
   jar = tab.bounding_box(css(".jar"))
-  expect is_inside(beak_tip(tab, ".stage .{bird.lower_ascii()}", facing), jar)
-  expect is_inside(middle_of(tab, ".stage .{bird.lower_ascii()} .belly .glass"), jar)
+  expect beak_tip(tab, ".stage .{bird.lower_ascii()}", facing).is_in_box(jar)
+  expect center_at(tab, ".stage .{bird.lower_ascii()} .belly .glass").is_in_box(jar)
   expect tab.bounding_boxes(css(".stage .pin")).count(pin => pin.overlaps(jar)) == 1
 }
 
@@ -196,7 +173,7 @@ fn open_at_splash() -> BrowserTab {
 test "a splash stays on the water when its bird steps back" {
   tab = open_at_splash()
   tab.click("Stand back")
-  ripple = middle_of(tab, ".sunny .splash ellipse:first-child")
+  ripple = center_at(tab, ".sunny .splash ellipse:first-child")
   water = tab.bounding_box(css(".cup-1 .water"))
   expect water.x < ripple.x < water.x + water.width
 }
@@ -204,7 +181,7 @@ test "a splash stays on the water when its bird steps back" {
 test "however a bird is moved, its splash stays where the beak went in" {
   buttons = each<List<Text>>(["Stand back"], ["Move left"], ["Move right"], ["Mango", "Move right"])
   tab = open_at_splash()
-  before = middle_of(tab, ".sunny .splash ellipse:first-child")
+  before = center_at(tab, ".sunny .splash ellipse:first-child")
   for button in buttons { tab.click(button) }
-  expect is_near(middle_of(tab, ".sunny .splash ellipse:first-child"), before)
+  expect is_near(center_at(tab, ".sunny .splash ellipse:first-child"), before)
 }
