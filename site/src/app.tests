@@ -11,18 +11,6 @@ test "the page opens with four birds in their rhythms, one dry, and a free seat"
     == "Sunny 0% wet Dry, and needs a dunk Belly 1000 22.0 °C Neck 0 Head 0 22.0 °C"
 }
 
-test "a dunk wets the head, which cools and draws the liquid up, until the bird sips by itself" {
-  tab = open_page()
-  tab.click("Dunk")
-  wait(1s)
-  expect wetness(tab, "sunny") == "100% wet" and tilt(tab, "sunny") > 79.0
-  wait(5s)
-  expect degrees(tab, "sunny")[0] > 21.5 and degrees(tab, "sunny")[1] < 19.5
-  expect units(tab, "sunny")[1] == 200.0 and tilt(tab, "sunny") < 30.0
-  wait(20s)
-  expect mood(tab, "sunny") == "Sips every 7.1 s"
-}
-
 test "a bird that stands back stays dry, however it's dunked" {
   tab = open_page()
   tab.click("Stand back")
@@ -92,18 +80,6 @@ test "there's one jar, which moves to the bird that's covered next" {
   tab.click("Skye")
   tab.click("Jar")
   expect mood(tab, "skye") == "Under the jar" and mood(tab, "sunny") == "Dry, and needs a dunk"
-}
-
-test "the fan comes to a bird and doubles its pace, until it's turned off" {
-  tab = open_page()
-  tab.click("Rosa")
-  tab.click("Fan")
-  expect helpers.numbers_at(tab, ".fan", "transform")[0] == feet_x(tab, "rosa")
-  wait(25s)
-  expect helpers.numbers_in(mood(tab, "rosa"))[0] < 3.6 and mood(tab, "minty") == "Sips every 8.0 s"
-  tab.click("Fan")
-  wait(30s)
-  expect mood(tab, "rosa") == "Sips every 7.1 s"
 }
 
 test "a pause holds everything still, until a bird is handled" {

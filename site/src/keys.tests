@@ -1,5 +1,5 @@
 import test_tabs { css, wait }
-import ./helpers { mood, open_page, seating, text_at, tilt, wetness }
+import ./helpers { mood, open_page, text_at, tilt, wetness }
 
 with test_tabs
 
@@ -45,29 +45,6 @@ test "keys can't reach into the jar, and do nothing at an empty table" {
   for _ in 0..5 { tab.click("Put away") }
   for key in ["j", "d", "]", "b"] { tab.press(key) }
   expect tab.count(css(".jar")) == 0 and tab.count(css(".fan.on")) == 0
-}
-
-test "a reset brings back the opening table, and keeps the field notes" {
-  tab = open_page()
-  tab.click("Warm")
-  wait(6s)
-  tab.click("Put away")
-  tab.type("Humidity", "95")
-  tab.click("How to play")
-  tab.click("Reset the table")
-  expect seating(tab)[2] == "Sunny" and wetness(tab, "sunny") == "0% wet"
-  expect tab.value("Humidity") == "40" and text_at(tab, ".tally") == "1 of 9 discovered"
-}
-
-test "a reset brings back the opening charts, at the usual speed" {
-  tab = open_page()
-  tab.click("Dunk")
-  tab.click("4×")
-  wait(1s)
-  expect tab.count(css(".lane.sunny .mark")) == 1
-  tab.click("How to play")
-  tab.click("Reset the table")
-  expect tab.count(css(".lane.sunny .mark")) == 0 and tab.attribute("1×", "aria-pressed") == "true"
 }
 
 test "a dunk that the jar refuses doesn't end a pause" {

@@ -1,4 +1,4 @@
-// Going between the player's own table and the puzzles.
+// Putting another table in sight, by opening a puzzle, leaving one or a reset.
 import test_tabs { BrowserTab, css, role, wait }
 import ./helpers { feet_x, mood, open_page, open_puzzle, seating, text_at, tilt, wetness }
 import ./picture { Point, fan_hub, grab, point, sunny_belly, sunny_head, sunny_pivot }
@@ -49,6 +49,29 @@ test "the page counts the changes, and takes away those that are undone" {
   expect text_at(tab, ".changes") == "1 change, par 4"
 }
 
+test "a reset brings back the opening table, and keeps the field notes" {
+  tab = open_page()
+  tab.click("Warm")
+  wait(6s)
+  tab.click("Put away")
+  tab.type("Humidity", "95")
+  tab.click("How to play")
+  tab.click("Reset the table")
+  expect seating(tab)[2] == "Sunny" and wetness(tab, "sunny") == "0% wet"
+  expect tab.value("Humidity") == "40" and text_at(tab, ".tally") == "1 of 9 discovered"
+}
+
+test "a reset brings back the opening charts, at the usual speed" {
+  tab = open_page()
+  tab.click("Dunk")
+  tab.click("4×")
+  wait(1s)
+  expect tab.count(css(".lane.sunny .mark")) == 1
+  tab.click("How to play")
+  tab.click("Reset the table")
+  expect tab.count(css(".lane.sunny .mark")) == 0 and tab.attribute("1×", "aria-pressed") == "true"
+}
+
 test "a reset in a puzzle goes back to that puzzle's table" {
   tab = open_page()
   open_puzzle(tab, "In step")
@@ -56,6 +79,23 @@ test "a reset in a puzzle goes back to that puzzle's table" {
   for button in ["Fan", "Move right", "Mango", "Jar", "How to play"] { tab.click(button) }
   tab.click(role(:button, "Reset the table"))
   expect readings(tab) == given and text_at(tab, ".changes") == "0 changes, par 1"
+}
+
+test "a puzzle opens at the player's speed, and a reset in its trial goes back to 1× and no verdict" {
+  tab = open_page()
+  for button in ["4×", "Skye", "Fan"] { tab.click(button) }
+  open_puzzle(tab, "Monsoon")
+  expect tab.attribute("4×", "aria-pressed") == "true"
+    and text_at(tab, ".selected button") == "Rosa"
+  expect tab.count(css(".fan.on")) == 0 and tab.value("Fan position") == "855"
+  for button in ["Fan", "Go"] { tab.click(button) }
+  wait(5s)
+  tab.click("How to play")
+  tab.click(role(:button, "Reset the table"))
+  wait(20s)
+  expect tab.attribute("1×", "aria-pressed") == "true" and text_at(tab, ".countdown") == "60 s"
+  expect helpers.counts(tab) == "0 0 0" and text_at(tab, ".changes") == "0 changes, par 2"
+  expect tab.is_enabled("Go") and text_at(tab, ".verdict") == ""
 }
 
 test "no time passes on the player's table while it waits, and it runs on afterward" {
@@ -104,7 +144,7 @@ test "a press that began in a puzzle doesn't reach the player's table" {
   expect readings(tab) == before and tab.is_visible("Play")
 }
 
-test "nor does a slider that's being dragged as a puzzle is left" {
+test "a slider that's being dragged as a puzzle is left doesn't change the player's table" {
   slider = each("Pivot", "Fan position")
   tab = open_page()
   tab.resize(1400, 1000)
@@ -189,23 +229,6 @@ test "Warm and a hold by key wait with the player's table, and are still on when
   expect -17.0 < tilt(tab, "sunny") < -16.0
   tab.press("l")
   expect mood(tab, "sunny") == "Dry, and needs a dunk"
-}
-
-test "a puzzle opens at the player's speed, and a reset in its trial goes back to 1× and no verdict" {
-  tab = open_page()
-  for button in ["4×", "Skye", "Fan"] { tab.click(button) }
-  open_puzzle(tab, "Monsoon")
-  expect tab.attribute("4×", "aria-pressed") == "true"
-    and text_at(tab, ".selected button") == "Rosa"
-  expect tab.count(css(".fan.on")) == 0 and tab.value("Fan position") == "855"
-  for button in ["Fan", "Go"] { tab.click(button) }
-  wait(5s)
-  tab.click("How to play")
-  tab.click(role(:button, "Reset the table"))
-  wait(20s)
-  expect tab.attribute("1×", "aria-pressed") == "true" and text_at(tab, ".countdown") == "60 s"
-  expect helpers.counts(tab) == "0 0 0" and text_at(tab, ".changes") == "0 changes, par 2"
-  expect tab.is_enabled("Go") and text_at(tab, ".verdict") == ""
 }
 
 test "picking the open puzzle again starts it afresh, and one Leave brings the player's table back" {

@@ -97,7 +97,7 @@ test "on any screen, from wherever the page has stopped, swipes reach the last c
   expect_controls_in_reach(screen, rng.chance(0.5), rng.below(1000))
 }
 
-test "so they do on the shortest screens, with the picture at the top" {
+test "on the shortest screens, with the picture at the top, swipes reach the last control and the first" {
   set_time_limit(120s)
   expect_controls_in_reach(Screen { width: each(320, 639, 640, 2000), height: 280 }, false, 120)
 }
@@ -154,7 +154,7 @@ test "on any screen from 320 high, each puzzle opens in sight" {
   expect_each_puzzle_in_sight(draw_screen(edit rng, 320))
 }
 
-test "so it does on the shortest screen of each layout" {
+test "on the shortest screen of each layout, each puzzle opens in sight" {
   set_time_limit(120s)
   (width, height) = each(
     (320, 320),

@@ -72,7 +72,8 @@ data Place { seat: Int, stance: Int }
 fn Place.x(self) -> Int { places[@seat][@stance] }
 fn draw_place(edit rng: random.Rng) -> Place { Place { seat: rng.below(6), stance: rng.below(2) } }
 
-// Where the ticket says that the birds are, once one has been dropped.
+// Where the birds should be once one has been dropped. She trades seats with any bird that's there,
+// who keeps her own stance, and a drop on the jar's seat moves nobody.
 fn after_drop(before: [Place], bird: Int, to: Place, covered: Int) -> List<Place> {
   if before[covered].seat == to.seat { return before.list() }
   var after =

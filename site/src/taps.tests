@@ -64,7 +64,7 @@ test "a finger that goes further and comes back has dragged" {
   expect not is_fan_on(tab) and tab.value("Fan position") == "855"
 }
 
-test "the mouse has no such slack, and nor has a finger on a pivot" {
+test "a move of under 10 px is a drag for the mouse, and for a finger on a pivot" {
   set_time_limit(120s)
   tab = open_touch_screen(Screen { width: 768, height: 954 })
   grab(tab, fan_hub)

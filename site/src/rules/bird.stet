@@ -106,7 +106,7 @@ pub spec fn keeps_rules(before: Bird, after: Bird, cup: Cup) -> Bool {
     and (not is_wetter or is_drinking(after, cup))
 }
 
-// What the ticket means by a fresh start: just like a new bird, but for her pivot and stance.
+// After the towel's fresh start, she's just like a new bird but for her pivot and stance.
 spec fn is_fresh(bird: Bird) -> Bool {
   bird.felt.water == 0
     and bird.liquid.belly == 1000

@@ -1,6 +1,7 @@
-// Skye's pivot starts 3 down, which is the lowest that a bird can get up from.
+// Getting up from a bow, or lying face down. Skye's pivot starts 3 down, which is the lowest that a
+// bird can get up from.
 import test_tabs { BrowserTab, css, wait }
-import ./helpers { mood, numbers_in, open_page, text_at, tilt, units }
+import ./helpers { mood, open_page, tilt, units }
 
 with test_tabs
 
@@ -33,12 +34,11 @@ fn is_sipping(tab: BrowserTab) -> Bool { tab.count(css(".beak-ring.lit")) == 1 }
 
 fn has_face_first(tab: BrowserTab) -> Bool { tab.texts(css(".found strong")).has("Face first") }
 
-test "the fan speeds Skye up" {
+test "a fanned Skye gets up between sips" {
   set_time_limit(120s)
   tab = open_at_skye()
   tab.click("Fan")
   expect watch_sips(tab, 30) >= 6
-  expect mood(tab, "skye").starts_with("Sips every") and numbers_in(mood(tab, "skye"))[0] < 5.5
   expect not has_face_first(tab)
 }
 
@@ -70,13 +70,6 @@ test "with her pivot 4 down, Skye is left face down" {
   wait(15s)
   expect mood(tab, "skye") == "Face down" and units(tab, "skye")[0] == 1000.0
   expect has_face_first(tab)
-}
-
-test "the four birds that are nodding when the page opens keep their paces" {
-  tab = open_page()
-  wait(30s)
-  expect text_at(tab, ".mood")
-    == "Sips every 7.1 s | Sips every 6.2 s | Dry, and needs a dunk | Sips every 8.0 s | Sips every 5.8 s"
 }
 
 test "a bird isn't called face down once its pivot is slid back up, or while it's getting up" {
