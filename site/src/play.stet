@@ -14,20 +14,29 @@ import ./rules/tables { Placing, Tables }
 import ./rules/water { Percent }
 import ./scores
 
+// What goes with a table on the page. Each table gets a whole new one, and the player's own waits
+// whole, so anything else that belongs to one table goes here.
+data Session {
+  past: History,
+  chosen: Name,
+  // A cup with no birds that the player has turned to, until a bird is next selected or worked on.
+  empty_cup: seats.CupNumber? = none,
+}
+
+// What's kept for the player's own table while a puzzle is open. The clock and the camera aren't in
+// a session, since they carry on from one table to the next.
+data Waiting { session: Session, clock: clock.Setting, camera_cup: seats.CupNumber }
+
 var first = Opening()
 var tables = Tables(@first.flock)
+var session = opening_session()
+var waiting: Waiting? = none
+
 pub live flock = @tables.flock()
 pub live attempt = @tables.attempt
-pub var past = @first.past
-var chosen = opening.newcomer
+pub live past = @session.past
 
-// A cup with no birds that the player has turned to, until a bird is next selected or worked on.
-var empty_cup: seats.CupNumber? = none
-
-// What goes with the player's own table, which is kept here while a puzzle is open.
-data Waiting { past: History, chosen: Name, empty_cup: seats.CupNumber?, clock: clock.Setting }
-
-var waiting: Waiting? = none
+fn opening_session() -> Session { Session { past: @first.past, chosen: opening.newcomer } }
 
 // What the controls have to show as locked. The rules refuse those moves in any case.
 pub live can_handle = @attempt is none
@@ -42,23 +51,27 @@ pub live seated = @flock.members
   .map(it => it.name)
 
 // The bird that the tools work on. If the chosen one has been put away, it's any that's still out.
-pub live selected: Name? = if @seated.has(@chosen) { @chosen } else { @seated.first() }
+pub live selected: Name? = if @seated.has(@session.chosen) {
+  @session.chosen
+} else {
+  @seated.first()
+}
 
 // The cup that the player is attending to.
-pub live current_cup: seats.CupNumber? = if @selected is some(name) and @empty_cup is none {
+pub live current_cup: seats.CupNumber? = if @selected is some(name) and @session.empty_cup is none {
   @flock.member(name).seat.map(seat => seats.cup_of(seat))
 } else {
-  @empty_cup
+  @session.empty_cup
 }
 
 pub fn select(name: Name) {
-  @chosen = name
-  @empty_cup = none
+  @session.chosen = name
+  @session.empty_cup = none
 }
 
 // Selects one of a cup's birds, if it has any, so that the tools work on one that can be seen.
 pub fn turn_to(cup: seats.CupNumber) {
-  @empty_cup = cup
+  @session.empty_cup = cup
   for seat in [2 * cup + 1, 2 * cup] {
     if @flock.sitter(seat) is some(member) { select(member.name) }
   }
@@ -75,8 +88,7 @@ pub fn start_over() {
     open(puzzle)
   } else {
     @tables = Tables(@first.flock)
-    @past = @first.past
-    select(opening.newcomer)
+    @session = opening_session()
   }
 
   clock.set_speed(:normal)
@@ -86,14 +98,11 @@ pub fn open(puzzle: Puzzle) {
   // A grip that outlasted its table would go on to work on the next one.
   gestures.release_all()
   if @waiting is none {
-    // With no birds out, only the camera knows which cup is in sight.
-    cup = if @selected is none { some(camera.cup) } else { @empty_cup }
-    @waiting = Waiting { past: @past, chosen: @chosen, empty_cup: cup, clock: clock.setting() }
+    @waiting = Waiting { session: @session, clock: clock.setting(), camera_cup: camera.cup }
   }
 
   @tables.open(puzzle)
-  @past = History()
-  select(@seated[0])
+  @session = Session { past: History(), chosen: @seated[0] }
 }
 
 pub fn go() {
@@ -102,19 +111,21 @@ pub fn go() {
   clock.resume()
 }
 
+// It's the same table, so the session goes on, and only the trial's charts are wiped.
 pub fn return_to_set_up() {
   @tables.return_to_set_up()
-  @past = History()
+  @session.past = History()
 }
 
 pub fn leave() {
   gestures.release_all()
   kept = @waiting.take() else return
   @tables.leave()
-  @past = kept.past
-  @chosen = kept.chosen
-  @empty_cup = kept.empty_cup
+  @session = kept.session
   clock.restore(kept.clock)
+
+  // With no birds out, the camera has none to follow back to its cup.
+  if @selected is none { turn_to(kept.camera_cup) }
 }
 
 pub fn touch(name: Name, how: Touch) {
@@ -179,7 +190,7 @@ fn tick() {
   }
 
   if history.is_due(table) {
-    @past.record(table)
+    @session.past.record(table)
     notebook.look_at(table)
   }
 
