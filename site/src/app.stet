@@ -21,7 +21,7 @@ view Page() {
 
   <main
     class="dark"
-    class.in-puzzle={@table is not none}
+    class.in-puzzle={play.is_in_puzzle}
     class.paused={not play.is_time_passing}
     on.keydown={keys.press(event)}
   >

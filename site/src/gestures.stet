@@ -38,7 +38,7 @@ var pressed_handle: Handle? = none
 pub live is_gripping = not @grips.is_empty()
 
 pub fn is_locked(handle: Handle) -> Bool {
-  if handle is :bird(_, :head | :belly) { not play.can_handle } else { not play.can_arrange }
+  if handle is :bird(_, :head | :belly) { play.is_in_puzzle } else { not play.can_arrange }
 }
 
 pub fn aim_at(handle: Handle) { @pressed_handle = handle }

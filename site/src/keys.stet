@@ -34,7 +34,7 @@ pub const commands: List<Command<Shortcut>> = [
 
 // The commands that aren't locked, for the help to list.
 pub live usable = commands.filter(command => match command.id {
-  :dunk | :flick | :tip_forward | :tip_back | :let_go | :warm | :towel => play.can_handle
+  :dunk | :flick | :tip_forward | :tip_back | :let_go | :warm | :towel => not play.is_in_puzzle
   :fan | :jar => play.can_arrange
   :previous | :next | :pause => true
 })

@@ -38,8 +38,9 @@ pub live past = @session.past
 
 fn opening_session() -> Session { Session { past: @first.past, chosen: opening.newcomer } }
 
-// What the controls have to show as locked. The rules refuse those moves in any case.
-pub live can_handle = @attempt is none
+// A puzzle locks all but arranging the birds, the fan and the jar, and its trial locks that too.
+// The controls only show this, since the rules refuse those moves in any case.
+pub live is_in_puzzle = @attempt is not none
 pub live can_arrange = @attempt?.trial is none
 
 pub live is_time_passing = @tables.has_time() and not clock.is_paused

@@ -13,10 +13,10 @@ pub view Cards() {
       <li class.elsewhere={seats.cup_of(seat) != camera.cup}>
         if play.flock.sitter(seat) is some(member) {
           <Card member={member}/>
-        } else if play.can_handle {
-          <Vacancy seat={seat}/>
-        } else {
+        } else if play.is_in_puzzle {
           <p class="vacancy locked"><Icon name={icons.lock}/>"No extra birds"</p>
+        } else {
+          <Vacancy seat={seat}/>
         }
       </li>
     }
@@ -36,7 +36,7 @@ view Card(member: Member) {
       <span class="wetness">"{@bird.felt.percent()}% wet"</span>
     </header>
     <p class="mood">
-      {if play.can_handle { @state.summary() } else { @state.summary_in_puzzle() }}
+      {if play.is_in_puzzle { @state.summary_in_puzzle() } else { @state.summary() }}
     </p>
     <LiquidBar liquid={@bird.liquid}/>
     <dl>

@@ -8,7 +8,7 @@ pub view Help(on.close) {
   <dialog.Dialog aria-label="How to play" on.close={on.close()}>
     // A dialog opens scrolled to whatever has the focus.
     <h2 tabindex="-1" autofocus on.keydown.enter.prevent={on.close()}>"How to play"</h2>
-    if play.attempt is none { <OwnTable/> } else { <Puzzles/> }
+    if play.is_in_puzzle { <Puzzles/> } else { <OwnTable/> }
     <div class="wide-only"><shortcuts.Sheet commands={keys.usable}/></div>
     <footer>
       <button

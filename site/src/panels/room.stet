@@ -12,7 +12,7 @@ pub view Room() {
           type="range"
           min="0"
           max="100"
-          disabled={not play.can_handle}
+          disabled={play.is_in_puzzle}
           value={play.flock.humidity}
           on.input={play.set_humidity(value)}
         />
@@ -47,7 +47,7 @@ view CupLevel(number: CupNumber) {
         type="range"
         min="0"
         max="100"
-        disabled={not play.can_handle}
+        disabled={play.is_in_puzzle}
         value={@percent}
         on.input={play.pour(number, value)}
       />

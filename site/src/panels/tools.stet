@@ -31,7 +31,7 @@ view BirdTools(member: Member, seat: Seat) {
     }
   </p>
   <div class="toolbar">
-    <fieldset class="by-hand" disabled={@is_covered or not play.can_handle} aria-label="By hand">
+    <fieldset class="by-hand" disabled={@is_covered or play.is_in_puzzle} aria-label="By hand">
       <button class="primary" on.click={touch(:dunk)}><Icon name={icons.droplets}/>"Dunk"</button>
       <button on.click={touch(:flick)}><Icon name={icons.zap}/>"Flick"</button>
       <button aria-pressed={@bird.is_warmed} on.click={play.toggle_warmth(member.name)}>
@@ -82,7 +82,7 @@ view BirdTools(member: Member, seat: Seat) {
       >
         <Icon name={icons.footprints}/>"Stand back"
       </button>
-      <button disabled={not play.can_handle} on.click={touch(:put_away)}>
+      <button disabled={play.is_in_puzzle} on.click={touch(:put_away)}>
         <Icon name={icons.package}/>"Put away"
       </button>
     </fieldset>

@@ -77,7 +77,7 @@ view Handle(name: Name, part: Part, outline: Literal) {
 }
 
 fn needs_coaching(member: Member) -> Bool {
-  play.can_handle
+  not play.is_in_puzzle
     and member.name == opening.newcomer
     and play.selected == member.name
     and member.bird.stance == :close

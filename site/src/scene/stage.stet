@@ -37,13 +37,13 @@ pub view Stage() {
       for number in 0..seats.cup_count {
         <g
           class="cup cup-{number}"
-          class.locked={not play.can_handle}
+          class.locked={play.is_in_puzzle}
           role="presentation"
           transform="translate({seats.cup_x(number)} {pivot_y})"
           on.click={play.pour(number, 100)}
         >
           <title>
-            {if play.can_handle { "Click to fill the cup" } else { "Locked" }}
+            {if play.is_in_puzzle { "Locked" } else { "Click to fill the cup" }}
           </title>
           <Coupe cup={play.flock.cups[number]}/>
         </g>
