@@ -4,6 +4,7 @@ import ./diary { Diary }
 import ./seats { Seat, cup_count }
 import ./shape { Degrees, Pivot }
 import ./ticks
+import ./touch_claims
 import ./water { Cup, Percent, Stance }
 
 const bird_count = 6
@@ -155,70 +156,24 @@ fn Fan.breeze_on(self, member: Member) -> F64 {
 }
 
 pub fn Flock.touch(edit self, name: Name, touch: Touch) {
-  // The jar keeps hands off.
-  claim if old @jar?.over == name { identical(self, old self) }
-
-  // The jar and its air stay as they are, unless it's put over another bird.
-  claim touch == :cover or identical(@jar, old @jar)
-
-  // No touch adds to a cup or spills it.
+  // The cups and the air.
   claim @cups == old @cups
-
-  // Nor does one change the fan or the room's air.
   claim @fan == old @fan and @humidity == old @humidity
 
-  // The towel takes any bird that's in reach, and changes nothing about her but what's on her.
-  spec before = old @members[Int(name)]
-  claim if touch == :towel and before.seat is not none and old @jar?.over != name {
-    @members[Int(name)].bird.is_toweled()
-      and is_in_same_place(before, @members[Int(name)])
-      and @members[Int(name)].diary == before.diary
-  }
+  // Seats.
+  claim touch_claims.others_only_trade_seats(old self, self, name, touch)
+  claim touch_claims.placing_only_moves(old self, self, name, touch)
+  claim touch_claims.bird_in_reach_obeys(old self, self, name, touch)
 
-  // A second press changes nothing.
-  claim if touch == :towel and before.bird.is_toweled() { identical(self, old self) }
+  // The jar.
+  claim touch_claims.jar_keeps_hands_off(old self, self, name)
+  claim touch_claims.only_covering_moves_jar(old self, self, touch)
+  claim touch_claims.jars_seat_is_refused(old self, self, touch)
 
-  // Just these touches stop the towel, and they leave her where it had got to.
-  claim if before.bird.is_toweled() {
-    after = @members[Int(name)].bird
-    stops = touch is :dunk | :flick | :hold(_) | :warm(true) | :cover | :put_away
-    identical(after.warmth, before.bird.warmth)
-      and identical(after.swing.tilt, before.bird.swing.tilt)
-      and if stops { not after.is_toweled() } else { after.hand == before.bird.hand }
-  }
-
-  // No other bird changes, except that the one whose seat is taken gets this one's.
-  claim every i in 0..bird_count {
-    i == Int(name)
-      or identical(@members[i], old @members[i])
-      or (touch is :place(seat, _)
-        and old @members[i].seat == seat
-        and identical(@members[i], Member {
-          ..old @members[i],
-          seat: old @members[Int(name)].seat,
-        }))
-  }
-
-  // A bird that's put in the jar's seat stays where she was, and so does every other.
-  claim if touch is :place(seat, _)
-      and old @jar is some(jar)
-      and old @members[Int(jar.over)].seat == seat {
-    identical(self, old self)
-  }
-
-  // Placing a bird changes nothing about her but her seat and her stance.
-  claim if touch is :place(_, _) { is_only_moved(before, @members[Int(name)]) }
-
-  // A bird that's out on the table can always be put away, covered or moved.
-  claim if old @members[Int(name)].seat is not none and old @jar?.over != name {
-    match touch {
-      :put_away => @members[Int(name)].seat is none
-      :cover => @jar?.over == name
-      :place(seat, stance) => (old @jar is some(jar) and old @members[Int(jar.over)].seat == seat)
-        or (@members[Int(name)].seat == seat and @members[Int(name)].bird.stance == stance)
-      else => true
-    }
-  }
+  // The towel.
+  claim touch_claims.towel_starts(old self, self, name, touch)
+  claim touch_claims.second_towel_is_idle(old self, self, name, touch)
+  claim touch_claims.towel_stops_in_place(old self, self, name, touch)
 
   is_boxed = @member(name).seat is none
   if @is_covered(name) or (is_boxed and touch is not :place(_, _)) { return }
@@ -269,18 +224,6 @@ pub fn Flock.make(edit self, move: Move) {
   }
 }
 
-spec fn is_in_same_place(before: Member, after: Member) -> Bool {
-  after.seat == before.seat
-    and after.bird.stance == before.bird.stance
-    and after.bird.pivot == before.bird.pivot
-}
-
-spec fn is_only_moved(before: Member, after: Member) -> Bool {
-  var moved = before.bird
-  moved.stance = after.bird.stance
-  identical(after, Member { ..before, seat: after.seat, bird: moved })
-}
-
 // How much wetter a bird has got, if it's seated at this cup.
 spec fn gain_at(cup: Int, before: Member, after: Member) -> Int {
   if before.seat is some(seat) and seat / 2 == cup {
@@ -312,7 +255,7 @@ pub fn Flock.tick(edit self) {
   claim @fan == old @fan and @humidity == old @humidity
 
   // Time moves no bird from its place, and doesn't lift the jar.
-  claim every i in 0..bird_count { is_in_same_place(old @members[i], @members[i]) }
+  claim every i in 0..bird_count { touch_claims.is_in_same_place(old @members[i], @members[i]) }
   claim @jar?.over == old @jar?.over
 
   // A nod that wets a beak is never noted as a miss, and there's no splash without water.
