@@ -19,14 +19,8 @@ pub type Attempt {
   // Time stands still in a set-up, and a trial has at most 60 seconds of it.
   claim @set_up.now == 0
   claim if @trial is some(trial) { 0 <= trial.now <= 60 * ticks.per_second }
-  // A set-up's birds are dry and drained, with no hand or finger on them and no nod to their names.
-  claim every member in @set_up.members {
-    member.bird.felt.water == 0
-      and member.bird.liquid.belly == 1000
-      and member.bird.hand == :away
-      and not member.bird.is_warmed
-      and member.diary.nods.is_empty()
-  }
+  // Nothing has been done to a set-up's birds but arranging them.
+  claim every member in @set_up.members { puzzles.is_untouched(member) }
   // At every moment, a trial is what its set-up and that much time make it, and nothing else.
   claim if @trial is some(trial) { identical(trial, played(@set_up, trial.now)) }
   // What a puzzle locks stays as it was given.

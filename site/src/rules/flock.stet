@@ -3,11 +3,12 @@ import ./bird { Air, Bird }
 import ./diary { Diary }
 import ./seats { Seat, cup_count }
 import ./shape { Degrees, Pivot }
+import ./tick_claims
 import ./ticks
 import ./touch_claims
 import ./water { Cup, Percent, Stance }
 
-const bird_count = 6
+pub const bird_count = 6
 
 pub const fan_reach = 330
 pub const fan_margin = 50
@@ -224,93 +225,35 @@ pub fn Flock.make(edit self, move: Move) {
   }
 }
 
-// How much wetter a bird has got, if it's seated at this cup.
-spec fn gain_at(cup: Int, before: Member, after: Member) -> Int {
-  if before.seat is some(seat) and seat / 2 == cup {
-    max(after.bird.felt.water - before.bird.felt.water, 0)
-  } else {
-    0
-  }
-}
-
-spec fn gulp_at(cup: Int, member: Member) -> Int {
-  if member.seat is some(seat) and seat / 2 == cup { 12 } else { 0 }
-}
-
-spec fn is_drinking_from(number: Int, cup: Cup, member: Member) -> Bool {
-  member.seat is some(seat) and seat / 2 == number and bird.is_drinking(member.bird, cup)
-}
-
 pub fn Flock.tick(edit self) {
-  // Each bird is held to the cup at its own seat.
-  claim every i in 0..bird_count {
-    bird.keeps_rules(old @members[i].bird, @members[i].bird, (old self).cup_for(old @members[i]))
-  }
+  // Time, and the brief's rules.
+  claim @now == old @now + 1
+  claim tick_claims.birds_keep_rules(old self, self)
 
-  // Any number of towels each finish in time, whatever the other birds and the air are doing.
-  claim every i in 0..bird_count {
-    bird.keeps_towel_rules(old @members[i].bird, @members[i].bird)
-  }
-
+  // The cups and the air.
+  claim tick_claims.drinks_come_from_cups(old self, self)
+  claim tick_claims.only_beaks_lower_cups(old self, self)
+  claim tick_claims.cups_lose_gulps_at_most(old self, self)
+  claim tick_claims.thirsty_beaks_drink(old self, self)
   claim @fan == old @fan and @humidity == old @humidity
 
-  // Time moves no bird from its place, and doesn't lift the jar.
-  claim every i in 0..bird_count { touch_claims.is_in_same_place(old @members[i], @members[i]) }
+  // Sips.
+  claim tick_claims.wetting_is_a_sip(old self, self)
+  claim tick_claims.sips_need_water(old self, self)
+  claim tick_claims.splashes_need_water(old self, self)
+
+  // Seats, the jar and the towel.
+  claim tick_claims.birds_stay_in_place(old self, self)
   claim @jar?.over == old @jar?.over
-
-  // A nod that wets a beak is never noted as a miss, and there's no splash without water.
-  claim every i, member in @members {
-    if member.bird.felt.water > old @members[i].bird.felt.water {
-      member.diary.nods.last()?.is_sip == true
-    }
-  }
-
-  claim every i, member in @members {
-    if member.diary.last_splash != old @members[i].diary.last_splash {
-      bird.is_drinking(member.bird, (old self).cup_for(member))
-        and member.diary.last_splash?.seat == member.seat
-    }
-  }
-
-  // Nor is a nod noted as a sip until its beak is in the water.
-  claim every i, member in @members {
-    if member.diary.nods.last()?.is_sip == true
-        and member.diary.nods != old @members[i].diary.nods {
-      bird.is_drinking(member.bird, (old self).cup_for(member))
-    }
-  }
-
-  // All that the birds drink comes out of their own cups.
-  claim every cup in 0..cup_count {
-    old @cups[cup].water - @cups[cup].water
-      >= range_list(0, bird_count).sum(i => gain_at(cup, old @members[i], @members[i]))
-  }
-
-  // A cup loses water only if the beak of one of its own birds is in it.
-  claim every cup in 0..cup_count {
-    @cups[cup] == old @cups[cup]
-      or any member in @members { is_drinking_from(cup, old @cups[cup], member) }
-  }
-
-  // Even then, it loses no more than a gulp for each bird that's seated at it.
-  claim every cup in 0..cup_count {
-    old @cups[cup].water - @cups[cup].water
-      <= range_list(0, bird_count).sum(i => gulp_at(cup, old @members[i]))
-  }
-
-  // Time does pass, and no thirsty beak is left in the water without its cup going down.
-  claim @now == old @now + 1
-  claim every i, member in @members {
-    if bird.is_drinking(member.bird, (old self).cup_for(member))
-        and old @members[i].bird.felt.water < water.felt_capacity {
-      @cup_for(member).water < (old self).cup_for(member).water
-    }
-  }
+  claim tick_claims.towels_finish(old self, self)
 
   @now += 1
   for at, name in Name.all {
     invariant every i in at..bird_count { identical(@members[i], old @members[i]) }
     invariant every i in 0..cup_count { @cups[i].water <= old @cups[i].water }
+    invariant every i in 0..cup_count {
+      old @cups[i].water - @cups[i].water <= tick_claims.gulps_at(i, old self, at)
+    }
 
     @tick_member(name)
   }

@@ -26,17 +26,20 @@ table has_bird(puzzle: Puzzle, name: Name) -> Bool {
   _           | _                         => false
 }
 
+// Dry and drained, with no hand or finger on her and no nod to her name.
+pub spec fn is_untouched(member: Member) -> Bool {
+  member.bird.felt.water == 0
+    and member.bird.liquid.belly == 1000
+    and member.bird.hand == :away
+    and not member.bird.is_warmed
+    and member.diary.nods.is_empty()
+}
+
 pub fn Puzzle.own_table(self) -> Flock {
   var flock = Flock()
   for seat, name in Name.all {
     // Setting the birds out leaves them untouched, as a set-up needs.
-    invariant flock.now == 0 and every member in flock.members {
-      member.bird.felt.water == 0
-        and member.bird.liquid.belly == 1000
-        and member.bird.hand == :away
-        and not member.bird.is_warmed
-        and member.diary.nods.is_empty()
-    }
+    invariant flock.now == 0 and every member in flock.members { is_untouched(member) }
 
     if has_bird(self, name) { flock.touch(name, :place(seat, :close)) }
   }

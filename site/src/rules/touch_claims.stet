@@ -48,7 +48,8 @@ pub spec fn bird_in_reach_obeys(before: Flock, after: Flock, name: Name, touch: 
   match touch {
     :put_away => now.seat is none
     :cover => after.jar?.over == name
-    :place(seat, stance) => is_jars_seat(before, seat) or (now.seat == seat and now.bird.stance == stance)
+    :place(seat, stance) =>
+      is_jars_seat(before, seat) or (now.seat == seat and now.bird.stance == stance)
     else => true
   }
 }
