@@ -2,9 +2,9 @@
 // birds.
 import browser
 import ./play
+import ./rules/carries { Placing }
 import ./rules/flock { Name, fan_margin }
 import ./rules/seats
-import ./rules/tables { Placing }
 import ./scene/frame
 
 // A press that wanders no further than this in the picture isn't a drag.

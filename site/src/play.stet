@@ -4,13 +4,14 @@ import ./chimes
 import ./clock
 import ./gestures
 import ./notebook
+import ./rules/carries { Placing }
 import ./rules/flock { Fan, FanSpot, Name, Touch }
 import ./rules/history { History }
 import ./rules/opening { Opening }
 import ./rules/puzzles { Puzzle }
 import ./rules/seats
 import ./rules/shape
-import ./rules/tables { Placing, Tables }
+import ./rules/tables { Tables }
 import ./rules/water { Percent }
 import ./scores
 
