@@ -3,17 +3,17 @@
 import browser
 import ./play
 import ./rules/carries { Placing }
-import ./rules/flock { Name, fan_margin }
+import ./rules/flock { Flock, Name, fan_margin }
 import ./rules/seats
 import ./scene/frame
 
-// A press that wanders no further than this in the picture isn't a drag.
-const tap_slack = 8.0
+// A press that wanders no further than this, in the picture's own lengths, isn't a drag.
+const slack_in_lengths = 8.0
 
 // A finger slips as far on a small picture as on a large one, so its taps go by pixels.
-const finger_slack = 10.0
+const finger_slack_in_pixels = 10.0
 
-const drag_per_notch = 12.0
+const lengths_per_notch = 12.0
 
 pub type Part = head | belly | pivot | legs
 pub type Handle = bird(Name, Part) | fan
@@ -21,12 +21,12 @@ pub type Handle = bird(Name, Part) | fan
 // A point in the picture.
 data Spot { x: F64, y: F64 }
 
-// `start` is where the press began, and `start_value` is what the handle was set to then.
+// A drag is measured from where its press began, and from how the table was then.
 data Grip {
   handle: Handle,
   start: Spot,
-  start_on_screen: (F64, F64),
-  start_value: F64,
+  start_in_pixels: (F64, F64),
+  start_flock: Flock,
   has_moved: Bool = false,
 }
 
@@ -61,25 +61,15 @@ pub fn press(event: PointerEvent) {
   @grips[event.id] = Grip {
     handle,
     start: spot_of(event),
-    start_on_screen: (event.client_x, event.client_y),
-    start_value: value_of(handle),
+    start_in_pixels: (event.client_x, event.client_y),
+    start_flock: play.flock,
   }
 
   match handle {
-    :bird(name, :head) => play.hold_head(name, value_of(handle))
+    :bird(name, :head) => play.hold_head(name, play.flock.member(name).bird.swing.tilt)
     :bird(name, :belly) => play.touch(name, :warm(true))
     :bird(name, _) => play.select(name)
     :fan => {}
-  }
-}
-
-fn value_of(handle: Handle) -> F64 {
-  :bird(name, part) = handle else return F64(play.flock.fan.x)
-  member = play.flock.member(name)
-  match part {
-    :head | :belly => member.bird.swing.tilt
-    :pivot => F64(member.bird.pivot)
-    :legs => F64(seats.feet_x(member.seat else 0, member.bird.stance))
   }
 }
 
@@ -101,39 +91,44 @@ fn follow(event: PointerEvent) {
 fn Grip.is_past_slack(self, event: PointerEvent) -> Bool {
   if event.touch and @handle is :bird(_, :head) | :fan {
     // The browser's numbers are inexact, so a slip of just the slack can come out a hair over.
-    (x, y) = @start_on_screen
-    return (event.client_x - x).hypot(event.client_y - y).round_to(2) > finger_slack
+    (x, y) = @start_in_pixels
+    return (event.client_x - x).hypot(event.client_y - y).round_to(2) > finger_slack_in_pixels
   }
 
   spot = spot_of(event)
-  (spot.x - @start.x).hypot(spot.y - @start.y) > tap_slack
+  (spot.x - @start.x).hypot(spot.y - @start.y) > slack_in_lengths
 }
 
 fn drag(grip: Grip, spot: Spot) {
   match grip.handle {
     :bird(name, part) => drag_bird(name, part, grip, spot)
-    :fan => play.slide_fan(grip.dragged_x(spot).clamp(fan_margin, frame.width - fan_margin))
+    :fan => {
+      x = grip.dragged_x(grip.start_flock.fan.x, spot)
+      play.slide_fan(x.clamp(fan_margin, frame.width - fan_margin))
+    }
   }
 }
 
-fn Grip.dragged_x(self, spot: Spot) -> Int {
-  (@start_value + spot.x - @start.x).round().to_int_clamped()
+fn Grip.dragged_x(self, start_x: Int, spot: Spot) -> Int {
+  (F64(start_x) + spot.x - @start.x).round().to_int_clamped()
 }
 
 fn drag_bird(name: Name, part: Part, grip: Grip, spot: Spot) {
   // A key or another finger may have put the bird away.
   seat = play.flock.member(name).seat else return
+  at_start = grip.start_flock.member(name)
   match part {
     :head => {
       turn = bearing(name, seat, spot) - bearing(name, seat, grip.start)
-      play.hold_head(name, grip.start_value + turn)
+      play.hold_head(name, at_start.bird.swing.tilt + turn)
     }
     :pivot => {
-      notch = grip.start_value + (grip.start.y - spot.y) / drag_per_notch
+      notch = F64(at_start.bird.pivot) + (grip.start.y - spot.y) / lengths_per_notch
       play.touch(name, :slide_pivot(notch.round().to_int_clamped(-5, 5)))
     }
     :legs => {
-      (new_seat, stance) = seats.nearest(grip.dragged_x(spot))
+      feet_x = seats.feet_x(at_start.seat else 0, at_start.bird.stance)
+      (new_seat, stance) = seats.nearest(grip.dragged_x(feet_x, spot))
       play.carry(Placing { name, seat: new_seat, stance })
     }
     :belly => {}
@@ -174,7 +169,7 @@ fn release(handle: Handle) {
 }
 
 // Forgets any grip on a bird's head or belly, once the towel has taken her out of that hand.
-pub fn drop_holds_on(name: Name) {
+pub fn forget_holds_on(name: Name) {
   @grips.retain(
     (_, grip) => grip.handle != :bird(name, :head) and grip.handle != :bird(name, :belly)
   )

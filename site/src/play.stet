@@ -137,7 +137,7 @@ pub fn touch(name: Name, how: Touch) {
   if @flock.is_covered(name) { return }
 
   // The rest of a press that's under way would otherwise hold her again, or flick her.
-  if how == :towel { gestures.drop_holds_on(name) }
+  if how == :towel { gestures.forget_holds_on(name) }
 
   // These take time to show, so on a paused table they'd seem to do nothing.
   if how is :dunk | :flick | :hold(_) | :warm(true) | :towel { clock.resume() }
