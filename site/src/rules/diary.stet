@@ -10,7 +10,11 @@ const bow_begins = 62
 // A bird that's flicked or thrown swings on, so a bow that begins this soon after isn't its own.
 const push_lasts = 2 * ticks.per_second
 
-const memory = 120 * ticks.per_second
+// Three nods that span this long are too slow to be a rhythm.
+const slowest_rhythm = 120 * ticks.per_second
+
+// How far back a diary goes. It has to cover the slowest rhythm, a whole trial and a chart.
+const nods_kept_for = 120 * ticks.per_second
 
 // `is_sip` says whether the beak reached the water.
 pub data Nod { tick: Int, is_by_hand: Bool, was_dry: Bool = false, is_sip: Bool = false }
@@ -47,7 +51,7 @@ pub fn Diary.note(edit self, now: Int, bird: Bird, sipping_at: Seat?) {
 
     // This counts back from the nod before, whose pace stands until this one reaches the water.
     last_tick = @nods.last()?.tick else now
-    @nods.retain(nod => last_tick - nod.tick < memory)
+    @nods.retain(nod => last_tick - nod.tick < nods_kept_for)
     is_by_hand = @last_handled is some(tick) and now - tick < push_lasts
     @nods.push(Nod { tick: now, is_by_hand, was_dry: bird.felt.water == 0 })
   }
@@ -94,22 +98,33 @@ pub spec fn is_timed_from_sips(diary: Diary, seconds: F64) -> Bool {
 pub fn Diary.pace(self, now: Int) -> F64? {
   claim if result is some(seconds) { is_timed_from_sips(self, seconds) }
 
-  (latest, gap) = (try @nods.last(), try even_gap(@nods))
-  is_overdue = 4 * (now - latest.tick) > 5 * gap
-  if is_overdue { return none }
+  if not @is_keeping_time(now) { return none }
+  ticks.to_seconds(try @gap_between_sips())
+}
 
-  // A bow that hasn't got to the water yet has to keep time too, but the pace is from those before.
-  timed = if @is_bowed and not latest.is_sip { @nods[..@nods.size - 1] } else { @nods[..] }
-  [.., first, second, third] = timed else return none
-  if not (first.is_sip and second.is_sip and third.is_sip) { return none }
-  ticks.to_seconds(try even_gap(timed))
+// Whether her latest nods are even, sips or not, and the next is no more than a quarter late.
+fn Diary.is_keeping_time(self, now: Int) -> Bool {
+  latest = @nods.last() else return false
+  even_gap(@nods) is some(gap) and 4 * (now - latest.tick) <= 5 * gap
+}
+
+// Returns the ticks between her last two sips, if her last three nods all sipped and were even.
+// A bow that hasn't got to the water yet isn't one of those, since it still may.
+fn Diary.gap_between_sips(self) -> Int? {
+  is_on_her_way = @is_bowed and @nods.last()?.is_sip == false
+  decided = if is_on_her_way { @nods[..@nods.size - 1] } else { @nods[..] }
+  [.., first, second, third] = decided else return none
+  if first.is_sip and second.is_sip and third.is_sip { even_gap(decided) } else { none }
 }
 
 // Returns the ticks between the last two nods, if the last two gaps were alike and recent, and the
 // bird ended both by itself.
 fn even_gap(nods: [Nod]) -> Int? {
   [.., first, second, third] = nods else return none
-  if second.is_by_hand or third.is_by_hand or third.tick - first.tick >= memory { return none }
+  if second.is_by_hand or third.is_by_hand or third.tick - first.tick >= slowest_rhythm {
+    return none
+  }
+
   gap = third.tick - second.tick
   if 5 * (gap - (second.tick - first.tick)).abs() <= gap { gap } else { none }
 }

@@ -2,7 +2,7 @@
 import json { Json }
 import ./flock { Flock, Member }
 import ./liquid
-import ./mood
+import ./mood { Mood }
 import ./opening
 
 // A bird that hasn't nodded for this long has stopped.
@@ -67,28 +67,33 @@ pub fn is_showing(discovery: Discovery, flock: Flock) -> Bool {
     any member in flock.members { mood.of(flock, member) is :steady(_) }
   }
 
-  if discovery == :whole_flock {
-    return flock.members.all(it => mood.of(flock, it) is :steady(_))
+  match discovery {
+    :first_sip =>
+      any_bird(flock, (it, state) => it.name == opening.newcomer and state is :steady(_))
+    :whole_flock => flock.members.all(it => mood.of(flock, it) is :steady(_))
+    :hand_engine => any_bird(flock, (it, state) => {
+      state == :warmed and it.diary.is_bowed and it.diary.latest_own_nod()?.was_dry == true
+    })
+    :tailwind => any_bird(flock, (_, state) => state is :steady(seconds) and seconds < 4.0)
+    :under_glass => any_bird(flock, (it, state) => {
+      state == :stifled(true)
+        and (it.diary.seconds_since_nod(flock.now) else 0.0) > still_seconds
+        and mood.is_dry_enough(flock.room_air_at(it), it.bird.pivot)
+    })
+    :just_short => any_bird(flock, (it, state) => {
+      state == :out_of_reach
+        and not it.diary.is_bowed
+        and it.diary.latest_own_nod()?.is_sip == false
+    })
+    :face_first => any_bird(flock, (_, state) => state == :face_down)
+    :stubborn => any_bird(flock, (it, state) => {
+      state == :too_steady and it.bird.liquid.head == liquid.head_capacity
+    })
+    :slow_dance => any_bird(flock, (_, state) => state is :steady(seconds) and seconds > 15.0)
   }
-
-  flock.members.any(it => it.seat is not none and is_shown_by(it, discovery, flock))
 }
 
-fn is_shown_by(member: Member, discovery: Discovery, flock: Flock) -> Bool {
-  state = mood.of(flock, member)
-  diary = member.diary
-  own_nod = diary.latest_own_nod()
-  match discovery {
-    :first_sip => member.name == opening.newcomer and state is :steady(_)
-    :whole_flock => false
-    :hand_engine => state == :warmed and diary.is_bowed and own_nod?.was_dry == true
-    :tailwind => state is :steady(seconds) and seconds < 4.0
-    :under_glass => state == :stifled(true)
-      and (diary.seconds_since_nod(flock.now) else 0.0) > still_seconds
-      and mood.is_dry_enough(flock.room_air_at(member), member.bird.pivot)
-    :just_short => state == :out_of_reach and not diary.is_bowed and own_nod?.is_sip == false
-    :face_first => state == :face_down
-    :stubborn => state == :too_steady and member.bird.liquid.head == liquid.head_capacity
-    :slow_dance => state is :steady(seconds) and seconds > 15.0
-  }
+// Whether any bird that's out on the table passes this test.
+fn any_bird(flock: Flock, shows: fn(Member, Mood) -> Bool) -> Bool {
+  flock.members.any(it => it.seat is not none and shows(it, mood.of(flock, it)))
 }
