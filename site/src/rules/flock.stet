@@ -161,12 +161,10 @@ pub fn Flock.touch(edit self, name: Name, touch: Touch) {
   claim @cups == old @cups
   claim @fan == old @fan and @humidity == old @humidity
 
-  // Seats.
+  // Seats and the jar.
   claim touch_claims.others_only_trade_seats(old self, self, name, touch)
   claim touch_claims.placing_only_moves(old self, self, name, touch)
   claim touch_claims.bird_in_reach_obeys(old self, self, name, touch)
-
-  // The jar.
   claim touch_claims.jar_keeps_hands_off(old self, self, name)
   claim touch_claims.only_covering_moves_jar(old self, self, touch)
   claim touch_claims.jars_seat_is_refused(old self, self, touch)
@@ -237,20 +235,24 @@ pub fn Flock.tick(edit self) {
   claim tick_claims.thirsty_beaks_drink(old self, self)
   claim @fan == old @fan and @humidity == old @humidity
 
-  // Sips.
+  // Sips and field notes.
   claim tick_claims.wetting_is_a_sip(old self, self)
   claim tick_claims.sips_need_water(old self, self)
   claim tick_claims.splashes_need_water(old self, self)
 
-  // Seats, the jar and the towel.
+  // Seats and the jar.
   claim tick_claims.birds_stay_in_place(old self, self)
   claim @jar?.over == old @jar?.over
+
+  // The towel.
   claim tick_claims.towels_finish(old self, self)
 
   @now += 1
   for at, name in Name.all {
     invariant every i in at..bird_count { identical(@members[i], old @members[i]) }
     invariant every i in 0..cup_count { @cups[i].water <= old @cups[i].water }
+
+    // The proof about gulps takes twice the search without this.
     invariant every i in 0..cup_count {
       old @cups[i].water - @cups[i].water <= tick_claims.gulps_at(i, old self, at)
     }

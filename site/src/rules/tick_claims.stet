@@ -69,7 +69,7 @@ pub spec fn thirsty_beaks_drink(before: Flock, after: Flock) -> Bool {
   }
 }
 
-// Sips
+// Sips and field notes
 
 // A nod that wets a beak is never noted as a miss.
 pub spec fn wetting_is_a_sip(before: Flock, after: Flock) -> Bool {
@@ -99,7 +99,7 @@ pub spec fn splashes_need_water(before: Flock, after: Flock) -> Bool {
   }
 }
 
-// Seats
+// Seats and the jar
 
 // Time changes no bird's seat, stance or pivot.
 pub spec fn birds_stay_in_place(before: Flock, after: Flock) -> Bool {

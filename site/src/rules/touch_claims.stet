@@ -20,7 +20,7 @@ pub spec fn is_in_same_place(before: Member, after: Member) -> Bool {
     and after.bird.pivot == before.bird.pivot
 }
 
-// Seats
+// Seats and the jar
 
 // No other bird changes, except that the one whose seat is taken gets this one's.
 pub spec fn others_only_trade_seats(before: Flock, after: Flock, name: Name, touch: Touch) -> Bool {
@@ -53,8 +53,6 @@ pub spec fn bird_in_reach_obeys(before: Flock, after: Flock, name: Name, touch: 
     else => true
   }
 }
-
-// The jar
 
 // A touch on the bird that's under the jar changes nothing.
 pub spec fn jar_keeps_hands_off(before: Flock, after: Flock, name: Name) -> Bool {
