@@ -120,9 +120,8 @@ A bird stands either close to her cup or a step back, and the jar covers one bir
 - The only thing that a touch can change about another bird is her seat, by a trade (`others_only_trade_seats`).
 - A seated bird that isn't under the jar can be put away, covered or moved (`bird_in_reach_obeys`), except that
   putting her in the jar's seat changes nothing (`jars_seat_is_refused`).
-- A move changes only her seat and stance (`placing_only_moves`), and putting her back undoes it exactly.
-- The jar is always over a seated bird. Neither time nor any touch but covering moves it
-  (`only_covering_moves_jar`).
+- A bird that's moved changes only her seat and stance (`placing_only_moves`), and moving her back undoes it all.
+- The jar is always over a seated bird. No tick or touch but covering moves it (`only_covering_moves_jar`).
 - No touch, on any bird, changes the one that's under the jar (`jar_keeps_hands_off`). No hand or finger is on
   her, or on a bird that's in the box.
 
@@ -130,8 +129,7 @@ These are only tested:
 - When a bird is dragged by her legs, only her drop counts. On the way, the table shows what a drop there would
   do. Anything else that you do meanwhile, such as covering a bird, counts as done before the drag.
 - A bird that's put away goes on drying in the box.
-- The jar's opening fits round the near side of the cup. Its bird can still drink, so damp air is what stops
-  her.
+- The jar's opening fits round the near side of the cup. Its bird can still drink, so damp air stops her.
 - The jar is clear of the cup, wholly in sight, and over its own bird but not the one across the cup. That's
   tried in Chromium, in all six seats and both stances, on a phone and on wider screens.
 
@@ -158,8 +156,7 @@ These are only tested:
   she can't reach the water or is too steady to tip. Her chart keeps its past.
 - She stays fresh, at every notch, until you do something to her.
 - Pressing it, even a second time, ends a pause. It also ends a pointer's grip on her head or belly.
-- It goes on if you select another bird, change the fan, the humidity or a cup, or lift the jar off another
-  bird.
+- It goes on if you select another bird, change the fan, the humidity or a cup, or lift the jar off another.
 - The other birds run on as they would have, though one that shares her cup finds it lower if she sips.
 
 The hint about a first dunk doesn't return after a towel.
@@ -171,8 +168,7 @@ These are proved:
   humidity or which birds are out, or anything about a bird but her notch, her seat and her stance.
 - Go starts a dunk on each seated bird that isn't under the jar, and wets nothing by itself. The trial runs for
   exactly 60 seconds of the table's time, and then freezes. There's a verdict only then.
-- The same set-up always gives the same trial. Nothing that you do changes a trial, and no trial changes the
-  set-up.
+- The same set-up always gives the same trial. Nothing you do changes a trial, and no trial changes its set-up.
 - The check of a goal passes all counts of sips that meet it, and no others.
 - Your best at a puzzle becomes the fewer of the old and the new changes, so no star is taken away.
 - Opening a puzzle, playing it and leaving it change none of your own table's birds, cups, fan, jar, air or
